@@ -7,7 +7,7 @@ pub type Length = F64 where 5.0 <= it <= 200.0, "must be 5 to 200 cm"
 pub type BodyWeight = F64 where 1.0 <= it <= 1000.0, "must be 1 to 1000 kg"
 pub type BarWeight = F64 where 0.0 <= it <= 1000.0, "must be 0 to 1000 kg"
 
-type Degrees = Decimal(2)
+pub type Degrees = Decimal(2)
 pub type AnkleRange = Degrees where 0 <= it <= 90, "must be 0 to 90 degrees"
 pub type HingeRange = Degrees where 0 <= it <= 180, "must be 0 to 180 degrees"
 

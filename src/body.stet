@@ -1,0 +1,94 @@
+// A lifter seen from the side: where a pose puts each joint, and where it puts the weight.
+//
+// Points are in centimeters from the floor under the middle of the foot. The lifter faces toward
+// positive x, and y is up.
+import vectors { Vec2, vec2 }
+import ./lifter { Lifter }
+
+pub type Point = Vec2<F64>
+
+// An angle in hundredths of a degree. It's whole so that a joint's limit is kept exactly.
+pub type Angle = Int
+
+pub const degree = 100
+
+pub fn in_degrees(angle: Angle) -> F64 { F64(angle) / F64(degree) }
+
+// Each bone's angle from upright. The shin and the back lean forward and the thigh leans backward,
+// so a thigh at 90 degrees is parallel to the floor. A pose has no lengths and nothing for the
+// foot, so it can't stretch a bone or lift a heel.
+pub data Pose { shin: Angle, thigh: Angle, back: Angle }
+
+// Where the ankle is, in foot lengths from the back of the heel and from the floor.
+pub const ankle_from_heel = 0.25
+const ankle_height = 0.28
+
+// A high bar rests this far behind the shoulder, in torso lengths.
+pub const bar_setback = 0.1
+
+pub data Skeleton { ankle: Point, knee: Point, hip: Point, shoulder: Point, bar: Point }
+
+// Returns a unit vector that leans this far forward of straight up.
+fn leaning(angle: Angle) -> Point {
+  radians = in_degrees(angle).to_radians()
+  vec2(radians.sin(), radians.cos())
+}
+
+pub fn ankle_of(lifter: Lifter) -> Point {
+  vec2(ankle_from_heel - 0.5, ankle_height) * lifter.foot_cm
+}
+
+pub fn skeleton(lifter: Lifter, pose: Pose) -> Skeleton {
+  ankle = ankle_of(lifter)
+  knee = ankle + leaning(pose.shin) * lifter.shin_cm
+  hip = knee + leaning(-pose.thigh) * lifter.thigh_cm
+  spine = leaning(pose.back) * lifter.torso_cm
+  shoulder = hip + spine
+  Skeleton { ankle, knee, hip, shoulder, bar: shoulder + vec2(-spine.y, spine.x) * bar_setback }
+}
+
+// A weight, and the vertical line that it acts along.
+pub data Load { kg: F64, x: F64 }
+
+fn Load.plus(self, other: Load) -> Load {
+  kg = @kg + other.kg
+  Load { kg, x: (@kg * @x + other.kg * other.x) / kg }
+}
+
+// `share` is a part's fraction of the body's weight, after Dempster's table, with left and right
+// together. `center` is how far along its bone that weight sits, from the end nearer the floor. The
+// head and the arms, which hold the bar, ride on the torso.
+table Part | share: F64 | center: F64 {
+  feet     | 0.029      | 0.5
+  shins    | 0.093      | 0.567
+  thighs   | 0.2        | 0.567
+  trunk    | 0.497      | 0.5
+  arms     | 0.1        | 0.8
+  head     | 0.081      | 1.3
+}
+
+fn Part.load(self, lifter: Lifter, from_x: F64, to_x: F64) -> Load {
+  Load { kg: @share * lifter.body_kg, x: from_x + (to_x - from_x) * @center }
+}
+
+fn load_above_hip(lifter: Lifter, bones: Skeleton) -> Load {
+  var load = Load { kg: lifter.bar_kg, x: bones.bar.x }
+  for part in [Part.trunk, :arms, :head] {
+    load = load.plus(part.load(lifter, bones.hip.x, bones.shoulder.x))
+  }
+
+  load
+}
+
+fn load_above_knee(lifter: Lifter, bones: Skeleton) -> Load {
+  load_above_hip(lifter, bones).plus(Part.thighs.load(lifter, bones.knee.x, bones.hip.x))
+}
+
+// Returns how far the combined center of weight, of body and bar, is ahead of the middle of the
+// foot, in centimeters.
+pub fn weight_offset(lifter: Lifter, pose: Pose) -> F64 {
+  bones = skeleton(lifter, pose)
+  shins = Part.shins.load(lifter, bones.ankle.x, bones.knee.x)
+  feet = Part.feet.load(lifter, -lifter.foot_cm / 2.0, lifter.foot_cm / 2.0)
+  load_above_knee(lifter, bones).plus(shins).plus(feet).x
+}

@@ -1,0 +1,45 @@
+import ./samples { average, model_offset }
+
+type AnyAngle = Int where -180 * degree <= it <= 180 * degree
+
+fn is_at(point: Point, x: F64, y: F64) -> Bool { (point - vec2(x, y)).length() < 1e-9 }
+
+test "the parts add up to the whole body" {
+  expect Part.all.sum(part => part.share).is_near(1.0, 1e-12)
+}
+
+test "a lifter who sits as if on a chair" {
+  bones = skeleton(average, Pose { shin: 0, thigh: 90 * degree, back: 0 })
+  expect is_at(bones.ankle, -6.0, 6.72)
+  expect is_at(bones.knee, -6.0, 46.72)
+  expect is_at(bones.hip, -50.0, 46.72)
+  expect is_at(bones.shoulder, -50.0, 96.72)
+  expect is_at(bones.bar, -55.0, 96.72)
+}
+
+test "the bar lies on top of a flat back" {
+  expect is_at(skeleton(average, Pose { shin: 0, thigh: 0, back: 90 * degree }).bar, 44.0, 95.72)
+}
+
+test "bones keep their length, and the foot stays put" (
+  lifter: Lifter,
+  shin: AnyAngle,
+  thigh: AnyAngle,
+  back: AnyAngle,
+) {
+  bones = skeleton(lifter, Pose { shin, thigh, back })
+  expect (bones.knee - bones.ankle).length().is_near(lifter.shin_cm, 1e-9)
+  expect (bones.hip - bones.knee).length().is_near(lifter.thigh_cm, 1e-9)
+  expect (bones.shoulder - bones.hip).length().is_near(lifter.torso_cm, 1e-9)
+  expect bones.ankle == skeleton(lifter, Pose { shin: 0, thigh: 0, back: 0 }).ankle
+}
+
+test "the center of weight matches the plain model" (
+  lifter: Lifter,
+  shin: AnyAngle,
+  thigh: AnyAngle,
+  back: AnyAngle,
+) {
+  pose = Pose { shin, thigh, back }
+  expect weight_offset(lifter, pose).is_near(model_offset(lifter, pose), 1e-9)
+}

@@ -1,0 +1,31 @@
+// Lifters for the tests, and a plain model of their balance.
+import ./body { Pose }
+import ./lifter { Lifter }
+
+pub const average = Lifter {
+  name: "Avery",
+  shin_cm: 40.0,
+  thigh_cm: 44.0,
+  torso_cm: 50.0,
+  foot_cm: 24.0,
+  body_kg: 80.0,
+  bar_kg: 100.0,
+  ankle_deg: 40,
+  knee_deg: 145,
+  hip_deg: 135,
+}
+
+// Returns how far the weight is ahead of the middle of the foot, in centimeters. It calls nothing
+// of the program's, and works the other way round: by how much weight each bone carries sideways.
+pub fn model_offset(lifter: Lifter, pose: Pose) -> F64 {
+  shin = (F64(pose.shin) / 100.0).to_radians()
+  thigh = (F64(pose.thigh) / 100.0).to_radians()
+  back = (F64(pose.back) / 100.0).to_radians()
+  (body, bar) = (lifter.body_kg, lifter.bar_kg)
+  moment = -0.25 * lifter.foot_cm * (0.971 * body + bar)
+    + lifter.shin_cm * shin.sin() * ((0.878 + 0.093 * 0.567) * body + bar)
+    - lifter.thigh_cm * thigh.sin() * ((0.678 + 0.2 * 0.567) * body + bar)
+    + lifter.torso_cm * back.sin() * ((0.497 * 0.5 + 0.1 * 0.8 + 0.081 * 1.3) * body + bar)
+    - lifter.torso_cm * back.cos() * 0.1 * bar
+  moment / (body + bar)
+}
