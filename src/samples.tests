@@ -29,3 +29,24 @@ pub fn model_offset(lifter: Lifter, pose: Pose) -> F64 {
     - lifter.torso_cm * back.cos() * 0.1 * bar
   moment / (body + bar)
 }
+
+// Tries the shin and the back at every whole degree that the limits allow, and at the limits
+// themselves. The weight moves smoothly, so if it can be on each side, it can be balanced.
+pub fn model_can_balance(lifter: Lifter, thigh: Int) -> Bool {
+  low = max(0, -thigh)
+  shin_high = min(lifter.ankle_deg.units, lifter.knee_deg.units - thigh)
+  back_high = min(9000, lifter.hip_deg.units - thigh)
+  if shin_high < low or back_high < low { return false }
+
+  var reaches_forward = false, reaches_back = false
+  for shin in low..shin_high + 100 by 100 {
+    for back in low..back_high + 100 by 100 {
+      pose = Pose { shin: min(shin, shin_high), thigh, back: min(back, back_high) }
+      offset = model_offset(lifter, pose)
+      if offset >= -0.2 { reaches_forward = true }
+      if offset <= 0.2 { reaches_back = true }
+    }
+  }
+
+  reaches_forward and reaches_back
+}

@@ -1,0 +1,60 @@
+// Solves for the balanced pose at one depth.
+import ./body { Angle, Pose, degree, weight_offset }
+import ./joints { Joint, is_within_limits }
+import ./lifter { Lifter }
+
+// Keep this above the 0.105 cm that the weight can move when each of the longest bones turns by one
+// unit of Angle. Then no balanced pose falls between two steps, and a lifter who's about to tip
+// over backward has used all of their lean first.
+const tolerance_cm = 0.2
+
+// Past this, leaning would bring the weight back again.
+const flat_back = 90 * degree
+
+pub fn is_balanced(lifter: Lifter, pose: Pose) -> Bool {
+  weight_offset(lifter, pose).abs() <= tolerance_cm
+}
+
+// Returns the last number in `low..=high` that passes, or `low` if none does. Those that pass have
+// to come first.
+fn last_passing(low: Angle, high: Angle, passes: fn(Angle) -> Bool) -> Angle {
+  require low <= high
+  claim low <= result <= high
+
+  var best = low, bound = high
+  while best < bound {
+    middle = bound - (bound - best) / 2
+    if passes(middle) { best = middle } else { bound = middle - 1 }
+  }
+
+  best
+}
+
+// The shin and the back lean together. Once a joint holds one of them, the other goes on alone.
+fn leaning_pose(lifter: Lifter, thigh: Angle, lean: Angle) -> Pose {
+  Pose {
+    shin: min(lean, min(Joint.ankle.room(lifter, thigh), Joint.knee.room(lifter, thigh))),
+    thigh,
+    back: min(lean, Joint.hip.room(lifter, thigh)),
+  }
+}
+
+// Returns a balanced pose with the thigh at this angle, or none if the limits leave no such pose.
+pub fn balanced_pose(lifter: Lifter, thigh: Angle) -> Pose? {
+  claim if result is some(pose) {
+    pose.thigh == thigh and is_within_limits(lifter, pose) and is_balanced(lifter, pose)
+  }
+
+  // Someone who stands straight leans a little from the ankles, so the thigh starts out negative.
+  // With any less lean than that, the knee and the hip would bend backward.
+  least_lean = max(0, -thigh)
+  if Joint.all.any(joint => joint.room(lifter, thigh) < least_lean) { return none }
+
+  // More lean never moves the weight backward, so this search covers the whole range of balance.
+  lean = last_passing(least_lean, flat_back, tried => {
+    weight_offset(lifter, leaning_pose(lifter, thigh, tried)) <= 0.0
+  })
+
+  pose = leaning_pose(lifter, thigh, lean)
+  if is_balanced(lifter, pose) { pose } else { none }
+}
