@@ -1,6 +1,6 @@
 // Lifters for the tests, and a plain model of their balance.
 import ./body { Pose }
-import ./lifter { Lifter }
+import ./lifter { Degrees, Lifter }
 
 pub const average = Lifter {
   name: "Avery",
@@ -49,4 +49,33 @@ pub fn model_can_balance(lifter: Lifter, thigh: Int) -> Bool {
   }
 
   reaches_forward and reaches_back
+}
+
+// Generated Lifters are mostly absurd, which is worth trying too. These are shaped like people.
+pub data Person {
+  shin: Limb,
+  thigh: Limb,
+  torso: Limb,
+  bar: Plates,
+  ankle: Ankle,
+  knee: Hinge,
+  hip: Hinge,
+}
+
+pub type Limb = Int where 30 <= it <= 60
+pub type Plates = Int where 0 <= it <= 300
+pub type Ankle = Int where 10 <= it <= 55
+pub type Hinge = Int where 70 <= it <= 160
+
+pub fn Person.lifter(self) -> Lifter {
+  Lifter {
+    ..average,
+    shin_cm: F64(@shin),
+    thigh_cm: F64(@thigh),
+    torso_cm: F64(@torso),
+    bar_kg: F64(@bar),
+    ankle_deg: Degrees.units(@ankle * 100),
+    knee_deg: Degrees.units(@knee * 100),
+    hip_deg: Degrees.units(@hip * 100),
+  }
 }

@@ -1,0 +1,84 @@
+// Lowers a lifter from standing to the last balanced pose, and says what stopped them there.
+import ./balance { balanced_pose, is_balanced }
+import ./body { Pose, skeleton }
+import ./joints { Joint, is_within_limits }
+import ./lifter { Lifter }
+
+// Someone with short shins and very free joints sits on the floor before any joint stops them.
+pub type Limit = joint(Joint) | floor
+
+// The poses run from standing to the bottom, with one for every angle of the thigh.
+pub type Squat {
+  pub readonly lifter: Lifter,
+  pub readonly poses: List<Pose>,
+  pub readonly limit: Limit,
+}
+  claim @poses.size > 0
+  claim every pose in @poses {
+    is_within_limits(@lifter, pose) and is_balanced(@lifter, pose)
+  }
+  claim every i in 0..@poses.size { @poses[i].thigh == @poses[0].thigh + i }
+
+pub fn Squat.standing(self) -> Pose { @poses[0] }
+pub fn Squat.bottom(self) -> Pose { @poses[@poses.size - 1] }
+
+pub data CannotStand { name: Text }
+
+pub CannotStand is Shown {
+  fn text(self) -> Text {
+    "{@name} can't balance even when standing, with these lengths and joint limits"
+  }
+}
+
+// Returns the balanced pose with straight knees and the most lean from the ankles.
+fn standing_pose(lifter: Lifter) -> Pose? {
+  claim if result is some(pose) { is_within_limits(lifter, pose) and is_balanced(lifter, pose) }
+
+  for thigh in -Joint.ankle.range(lifter)..=0 {
+    if balanced_pose(lifter, thigh) is some(pose) { return pose }
+  }
+
+  none
+}
+
+fn is_on_floor(lifter: Lifter, pose: Pose) -> Bool {
+  bones = skeleton(lifter, pose)
+  bones.hip.y < bones.ankle.y
+}
+
+// Two joints have usually run out at the bottom. The one to blame leaves its bone the least room to
+// lean, since the other only ran out by covering for it. The ankle comes last in a tie, as the
+// others lose room with every step down and it doesn't.
+fn limiting_joint(lifter: Lifter, bottom: Pose) -> Joint {
+  claim result.bend(bottom) == result.range(lifter)
+
+  joint = [Joint.knee, :hip, :ankle].min_by(one => one.room(lifter, bottom.thigh))
+    else panic("there are three joints")
+  if joint.bend(bottom) != joint.range(lifter) { panic("a joint runs out before balance is lost") }
+  joint
+}
+
+pub fn descend(lifter: Lifter) -> Squat {
+  claim if succeeds { identical(result.lifter, lifter) }
+  claim if succeeds {
+    bottom = result.bottom()
+    next = balanced_pose(lifter, bottom.thigh + 1)
+    match result.limit {
+      :joint(joint) => next is none and joint.bend(bottom) == joint.range(lifter)
+      :floor => next is some(pose) and is_on_floor(lifter, pose)
+    }
+  }
+
+  var lowest = standing_pose(lifter) else fail CannotStand { name: lifter.name }
+  var poses: List<Pose> = [lowest]
+  while balanced_pose(lifter, lowest.thigh + 1) is some(next) {
+    invariant poses.size > 0 and lowest == poses[poses.size - 1]
+    invariant every i in 0..poses.size { poses[i].thigh == poses[0].thigh + i }
+
+    if is_on_floor(lifter, next) { return Squat { lifter, poses, limit: :floor } }
+    poses.push(next)
+    lowest = next
+  }
+
+  Squat { lifter, poses, limit: :joint(limiting_joint(lifter, lowest)) }
+}

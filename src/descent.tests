@@ -1,0 +1,73 @@
+import ./body { degree }
+import ./lifter { Degrees }
+import ./samples { Person, average, model_can_balance, model_offset }
+
+fn with_ranges(ankle: Degrees, knee: Degrees, hip: Degrees) -> Lifter {
+  Lifter { ..average, ankle_deg: ankle, knee_deg: knee, hip_deg: hip }
+}
+
+test "the one stiff joint is the one that's named" {
+  expect descend(with_ranges(20, 145, 135)).limit == :joint(:ankle)
+  expect descend(with_ranges(45, 100, 135)).limit == :joint(:knee)
+  expect descend(with_ranges(45, 145, 100)).limit == :joint(:hip)
+}
+
+test "a joint that can't bend at all is named" {
+  expect descend(with_ranges(0, 145, 135)).limit == :joint(:ankle)
+  expect descend(with_ranges(45, 0, 135)).limit == :joint(:knee)
+  expect descend(with_ranges(45, 145, 0)).limit == :joint(:hip)
+  expect descend(with_ranges(0, 0, 135)).limit == :joint(:knee)
+}
+
+test "someone who can't lean at all can't get their weight over the middle of the foot" {
+  expect descend(with_ranges(0, 145, 0)) fails CannotStand { name: "Avery" }
+}
+
+test "the floor stops a lifter whose joints don't" {
+  squat = descend(Lifter { ..with_ranges(60, 180, 180), shin_cm: 30.0, thigh_cm: 55.0 })
+  expect squat.limit == :floor
+  bones = skeleton(squat.lifter, squat.bottom())
+  expect 0.0 <= bones.hip.y - bones.ankle.y < 0.05
+}
+
+test "longer thighs and a shorter torso cost depth" {
+  leggy = descend(Lifter { ..average, thigh_cm: 50.0, torso_cm: 44.0 })
+  expect leggy.bottom().thigh < descend(average).bottom().thigh - 10 * degree
+}
+
+fn expect_sound(squat: Squat) {
+  expect Joint.knee.bend(squat.standing()) == 0
+  expect squat.poses.all(pose => model_offset(squat.lifter, pose).abs() <= 0.2 + 1e-9)
+  if squat.limit is :joint(_) {
+    expect not model_can_balance(squat.lifter, squat.bottom().thigh + 1)
+  }
+}
+
+test "any person starts straight, stays balanced and can go no lower" (person: Person) {
+  expect_sound(descend(person.lifter()))
+}
+
+test "so does any lifter that the ranges allow, unless they can't stand" (lifter: Lifter) {
+  squat = descend(lifter) catch _ {
+    expect not model_can_balance(lifter, 0)
+    expect not model_can_balance(lifter, -Joint.ankle.range(lifter))
+    return
+  }
+
+  expect_sound(squat)
+}
+
+test "loosening the joint that's named lets a person go deeper" (person: Person) {
+  squat = descend(person.lifter())
+  :joint(joint) = squat.limit else return
+
+  // The ankle and the knee both hold the shin, so if they run out together, both have to give.
+  (lifter, thigh) = (squat.lifter, squat.bottom().thigh)
+  is_tie = (Joint.ankle.room(lifter, thigh) - Joint.knee.room(lifter, thigh)).abs() < degree / 10
+
+  var looser = person.lifter()
+  if joint is :ankle or (joint is :knee and is_tie) { looser.ankle_deg += 5 }
+  if joint is :knee or (joint is :ankle and is_tie) { looser.knee_deg += 5 }
+  if joint is :hip { looser.hip_deg += 5 }
+  expect descend(looser).bottom().thigh > thigh
+}
