@@ -92,3 +92,23 @@ pub fn weight_offset(lifter: Lifter, pose: Pose) -> F64 {
   feet = Part.feet.load(lifter, -lifter.foot_cm / 2.0, lifter.foot_cm / 2.0)
   load_above_knee(lifter, bones).plus(shins).plus(feet).x
 }
+
+const gravity = 9.80665
+
+// The level distance from a joint to the line of all the weight above it, and the torque that this
+// gives both legs together. Both are positive when the weight works to fold the joint.
+pub data Lever { joint: Point, load: Load, arm_cm: F64 }
+
+pub fn Lever.torque_nm(self) -> F64 { @load.kg * gravity * @arm_cm / 100.0 }
+
+pub fn hip_lever(lifter: Lifter, pose: Pose) -> Lever {
+  bones = skeleton(lifter, pose)
+  load = load_above_hip(lifter, bones)
+  Lever { joint: bones.hip, load, arm_cm: load.x - bones.hip.x }
+}
+
+pub fn knee_lever(lifter: Lifter, pose: Pose) -> Lever {
+  bones = skeleton(lifter, pose)
+  load = load_above_knee(lifter, bones)
+  Lever { joint: bones.knee, load, arm_cm: bones.knee.x - load.x }
+}

@@ -43,3 +43,23 @@ test "the center of weight matches the plain model" (
   pose = Pose { shin, thigh, back }
   expect weight_offset(lifter, pose).is_near(model_offset(lifter, pose), 1e-9)
 }
+
+// The trunk, arms and head weigh 54.24 kg and the thighs 16 kg. The bar is 100 kg, 5 cm behind.
+test "leverage on the chair, worked by hand" {
+  pose = Pose { shin: 0, thigh: 90 * degree, back: 0 }
+  hip = hip_lever(average, pose)
+  expect hip.arm_cm.is_near(-500.0 / 154.24, 1e-9)
+  expect hip.torque_nm().is_near(-49.03, 0.01)
+
+  knee = knee_lever(average, pose)
+  expect knee.arm_cm.is_near((100.0 * 49.0 + 54.24 * 44.0 + 16.0 * 0.567 * 44.0) / 170.24, 1e-9)
+  expect knee.torque_nm().is_near(753.71, 0.01)
+}
+
+test "leverage with a flat back, worked by hand" {
+  pose = Pose { shin: 0, thigh: 0, back: 90 * degree }
+  kg_cm = 100.0 * 50.0 + 39.76 * 25.0 + 8.0 * 40.0 + 6.48 * 65.0
+  expect hip_lever(average, pose).arm_cm.is_near(kg_cm / 154.24, 1e-9)
+  expect hip_lever(average, pose).torque_nm().is_near(660.50, 0.01)
+  expect knee_lever(average, pose).torque_nm().is_near(-660.50, 0.01)
+}
