@@ -1,7 +1,9 @@
 import cli
 import io
 import system
+import ./descent { descend }
 import ./lifter { read_lifters }
+import ./report { summary }
 
 // Animates a barbell squat for each lifter in a CSV file, and names the joint that limits its
 // depth.
@@ -21,7 +23,13 @@ fn report_error(exit_code: u8, message: Str) -> u8 {
 fn main() -> u8 {
   options = cli.read<Options>("squat") catch e { return cli.report(e) }
   text = io.read_text(options.lifters.path()) catch e { return report_error(2, "{e}") }
-  lifters = read_lifters(text) catch e { return report_error(1, "{e}") }
-  for lifter in lifters { Console.print(lifter.name) }
+  squats = read_lifters(text).map(lifter => descend(lifter)) catch e {
+    return report_error(1, "{e}")
+  }
+
+  io.write_stdout(squats.map(squat => summary(squat)).join("\n")) catch e {
+    return report_error(3, "{e}")
+  }
+
   0
 }

@@ -17,10 +17,34 @@ fn expect_refusal(rows: [Str], message: Str) {
   })
 }
 
+const ana_and_ben = """
+  Ana is limited by the hip: stops 19° below parallel, back leans 26°
+    ankle          35.7° of 36°
+    knee           145° of 145°    ran out too
+    hip            135° of 135°    <- the limit
+    hip leverage   17 cm, 215 N·m
+    knee leverage  19 cm, 261 N·m
+
+  Ben is limited by the ankle: stops 9° above parallel, back leans 54°
+    ankle          36° of 36°      <- the limit
+    knee           116.9° of 145°
+    hip            135° of 135°    ran out too
+    hip leverage   31 cm, 382 N·m
+    knee leverage  18 cm, 247 N·m
+
+  """
+
 test "each lifter is reported, in the file's order" with scenarios {
-  with_team([ben, ana], () => {
-    expect run_command("team.csv") == CommandResult { stdout: "Ben\nAna\n" }
+  with_team([ana, ben], () => {
+    expect run_command("team.csv") == CommandResult { stdout: ana_and_ben }
   })
+}
+
+test "a lifter who can't stand is refused by name" with scenarios {
+  expect_refusal(
+    [ana, "Cy,42,38,54,25,70,80,0,145,0"],
+    "Cy can't balance even when standing, with these lengths and joint limits",
+  )
 }
 
 test "a bad cell is refused with its line and column" with scenarios {

@@ -1,0 +1,52 @@
+// Puts the bottom of a squat into words, for the terminal and for the picture.
+import unicode
+import ./body { Angle, Lever, degree, hip_lever, in_degrees, knee_lever }
+import ./descent { Squat }
+import ./joints { Joint }
+
+fn whole(number: F64) -> Int {
+  number.round().to_int() else panic("a lifter's ranges are finite")
+}
+
+fn degrees_text(angle: Angle) -> Text { "{in_degrees(angle).round_to(1)}°" }
+
+pub fn depth_text(squat: Squat) -> Text {
+  below = whole(in_degrees(squat.bottom().thigh - 90 * degree))
+  if below == 0 { return "at parallel" }
+  "{below.abs()}° {if below > 0 { "below" } else { "above" }} parallel"
+}
+
+pub fn limit_text(squat: Squat) -> Text {
+  match squat.limit {
+    :joint(joint) => "limited by the {joint.name}"
+    :floor => "limited only by the floor"
+  }
+}
+
+pub fn lean_text(squat: Squat) -> Text { "back leans {whole(in_degrees(squat.bottom().back))}°" }
+
+pub fn bend_text(squat: Squat, joint: Joint) -> Text {
+  "{degrees_text(joint.bend(squat.bottom()))} of {degrees_text(joint.range(squat.lifter))}"
+}
+
+pub fn lever_text(lever: Lever) -> Text {
+  "{whole(lever.arm_cm)} cm, {whole(lever.torque_nm())} N·m"
+}
+
+fn joint_remark(squat: Squat, joint: Joint) -> Str {
+  if squat.limit == :joint(joint) { return "<- the limit" }
+  if joint.bend(squat.bottom()) == joint.range(squat.lifter) { "ran out too" } else { "" }
+}
+
+pub fn summary(squat: Squat) -> Text {
+  (lifter, bottom) = (squat.lifter, squat.bottom())
+  var rows = List<List<Text>>()
+  for joint in Joint.all {
+    rows.push(["  {joint.name}", bend_text(squat, joint), joint_remark(squat, joint)])
+  }
+
+  rows.push(["  hip leverage", lever_text(hip_lever(lifter, bottom))])
+  rows.push(["  knee leverage", lever_text(knee_lever(lifter, bottom))])
+  headline = "{lifter.name} is {limit_text(squat)}: stops {depth_text(squat)}, {lean_text(squat)}"
+  "{headline}\n{unicode.format_table(rows, [:left, :left, :left])}"
+}

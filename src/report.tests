@@ -1,0 +1,23 @@
+import ./descent { descend }
+import ./lifter { Lifter }
+import ./samples { average }
+
+// With no bend at the ankle, the thigh gets exactly as far as the knee bends.
+test "depth is told from parallel" {
+  short_thighs = Lifter { ..average, thigh_cm: 20.0, ankle_deg: 0, hip_deg: 180 }
+  expect depth_text(descend(Lifter { ..short_thighs, knee_deg: 80 })) == "10° above parallel"
+  expect depth_text(descend(Lifter { ..short_thighs, knee_deg: 89.6 })) == "at parallel"
+  expect depth_text(descend(Lifter { ..short_thighs, knee_deg: 101 })) == "11° below parallel"
+}
+
+test "no joint is blamed for the floor" {
+  free = Lifter { ..average, shin_cm: 30.0, ankle_deg: 70, knee_deg: 180, hip_deg: 180 }
+  text = summary(descend(free))
+  expect text.starts_with("Avery is limited only by the floor")
+  expect not text.contains("<- the limit")
+}
+
+test "a tiny negative lever doesn't print as -0" {
+  lever = hip_lever(Lifter { ..average, bar_kg: 0.1 }, body.Pose { shin: 0, thigh: 0, back: 0 })
+  expect lever.arm_cm < 0.0 and lever_text(lever) == "0 cm, 0 N·m"
+}
