@@ -3,6 +3,7 @@ import io
 import system
 import ./descent { descend }
 import ./lifter { read_lifters }
+import ./picture { picture }
 import ./report { summary }
 
 // Animates a barbell squat for each lifter in a CSV file, and names the joint that limits its
@@ -11,24 +12,40 @@ data Options {
   // a row for each lifter, below the header
   // name,shin_cm,thigh_cm,torso_cm,foot_cm,body_kg,bar_kg,ankle_deg,knee_deg,hip_deg
   lifters: cli.File,
+  out: cli.File?,  // where to save the animation, in place of squat.svg
 }
 
-Options is cli.Cli { lifters as "LIFTERS.csv" }
+Options is cli.Cli { lifters as "LIFTERS.csv", out as "-o --out FILE" }
+
+table Failure | exit_code: u8 {
+  bad_lifter  | 1
+  bad_command | 2
+  lost_output | 3
+}
 
 // Prints the message on standard error, with any control characters escaped, and returns the code.
-fn report_error(exit_code: u8, message: Str) -> u8 {
-  io.report(exit_code, "squat: {system.unquoted_line(message)}")
+fn Failure.report(self, message: Str) -> u8 {
+  io.report(@exit_code, "squat: {system.unquoted_line(message)}")
 }
 
 fn main() -> u8 {
   options = cli.read<Options>("squat") catch e { return cli.report(e) }
-  text = io.read_text(options.lifters.path()) catch e { return report_error(2, "{e}") }
-  squats = read_lifters(text).map(lifter => descend(lifter)) catch e {
-    return report_error(1, "{e}")
+  input = options.lifters.path()
+  output: Path = options.out?.path() else "squat.svg"
+
+  text = io.read_text(input) catch e { return Failure.bad_command.report("{e}") }
+  is_clash = io.is_same_file(input, output) catch e { return Failure.lost_output.report("{e}") }
+  if is_clash {
+    return Failure.bad_command.report("the animation would overwrite the lifters")
   }
 
+  squats = read_lifters(text).map(lifter => descend(lifter)) catch e {
+    return Failure.bad_lifter.report("{e}")
+  }
+
+  io.save(output, picture(squats)) catch e { return Failure.lost_output.report("{e}") }
   io.write_stdout(squats.map(squat => summary(squat)).join("\n")) catch e {
-    return report_error(3, "{e}")
+    return Failure.lost_output.report("{e}")
   }
 
   0

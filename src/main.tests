@@ -1,5 +1,5 @@
 // These tests run the real main on a simulated machine.
-import server/scenarios { CommandResult, run_command }
+import server/scenarios { CommandResult, read_file, run_command }
 
 const header = "name,shin_cm,thigh_cm,torso_cm,foot_cm,body_kg,bar_kg,ankle_deg,knee_deg,hip_deg"
 const ana = "Ana,42,38,54,25,70,80,36,145,135"
@@ -14,6 +14,7 @@ fn with_team(rows: [Str], scene: fn()) {
 fn expect_refusal(rows: [Str], message: Str) {
   with_team(rows, () => {
     expect run_command("team.csv") == CommandResult { exit_code: 1, stderr: "squat: {message}\n" }
+    expect read_file("squat.svg") is none
   })
 }
 
@@ -71,5 +72,42 @@ test "a missing file exits with 2" with scenarios {
   with_team([ana], () => {
     expect run_command("x")
       == CommandResult { exit_code: 2, stderr: "squat: \"x\": no such file or folder\n" }
+  })
+}
+
+test "the animation is saved as squat.svg, or where --out says" with scenarios {
+  with_team([ana, ben], () => {
+    expect run_command("team.csv --out other.svg").exit_code == 0
+    expect read_file("squat.svg") is none
+    expect run_command("team.csv").exit_code == 0
+    expect read_file("squat.svg") == read_file("other.svg")
+
+    svg = read_file("squat.svg") else panic("it was saved")
+    expect svg.contains(">limited by the hip<") and svg.contains(">limited by the ankle<")
+  })
+}
+
+test "a name can't add markup" with scenarios {
+  with_team(["<b>Cy & Di,42,38,54,25,70,80,36,145,135"], () => {
+    expect run_command("team.csv").exit_code == 0
+    expect read_file("squat.svg") is some(svg) and svg.contains(">&lt;b&gt;Cy &amp; Di<")
+  })
+}
+
+test "the animation never overwrites the lifters" with scenarios {
+  with_team([ana], () => {
+    expect run_command("team.csv --out ./team.csv") == CommandResult {
+      exit_code: 2,
+      stderr: "squat: the animation would overwrite the lifters\n",
+    }
+
+    expect read_file("team.csv") == "{header}\n{ana}\n"
+  })
+}
+
+test "an animation that can't be saved exits with 3" with scenarios {
+  with_team([ana], () => {
+    expect run_command("team.csv --out gone/a.svg")
+      == CommandResult { exit_code: 3, stderr: "squat: \"gone/a.svg\": no such file or folder\n" }
   })
 }

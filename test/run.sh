@@ -24,7 +24,8 @@ Ana,42,38,54,25,70,80,36,145,135
 Ben,40,48,46,25,70,80,36,145,135
 END
 expect_exit 0 "$PROGRAM" team.csv
-expect_text out Ben
+expect_text out 'Ben is limited by the ankle'
+expect_text squat.svg 'limited by the ankle'
 
 expect_exit 2 "$PROGRAM" missing
 expect_text err 'no such file or folder'

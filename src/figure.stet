@@ -1,0 +1,108 @@
+// Draws one lifter, in body's coordinates: centimeters, with y up.
+//
+// Each bone is drawn once, upright and at its true length, inside a group that turns about the
+// joint below it. Only those turns are animated, so the bones keep their length and the foot stays
+// flat even between frames, where a viewer that blended the joints' positions would shorten them.
+import markup
+import ./body { ankle_of, bar_setback, in_degrees }
+import ./descent { Squat }
+import ./joints { Joint }
+import ./lifter { Lifter }
+import ./svg { animate, number, rotating }
+import ./timeline { Frame, bottom_frame, pose_at }
+
+const empty_bar_kg = 20.0
+
+// Flesh, head and plates are only for looks. They're sized in this unit, which is about 1 cm for an
+// adult.
+fn girth(lifter: Lifter) -> F64 { (lifter.shin_cm + lifter.thigh_cm + lifter.torso_cm) / 134.0 }
+
+// Nothing is drawn further than this from a joint or the bar, apart from the foot.
+pub fn reach(lifter: Lifter) -> F64 { 31.0 * girth(lifter) }
+
+fn bone_length(lifter: Lifter, joint: Joint) -> F64 {
+  match joint {
+    :ankle => lifter.shin_cm
+    :knee => lifter.thigh_cm
+    :hip => lifter.torso_cm
+  }
+}
+
+// Chains what `draw` gives for the bone above each joint, with `top` at the shoulder.
+fn jointed(squat: Squat, top: Html, draw: fn(Joint) -> Html) -> Html {
+  var chain = top
+  for joint in reverse Joint.all {
+    length = number(bone_length(squat.lifter, joint))
+
+    // Angles run counterclockwise. The knee folds that way, and the ankle and the hip the other.
+    direction = if joint is :knee { 1.0 } else { -1.0 }
+    chain = rotating(
+      "{draw(joint)}\n<g transform='translate(0 {length})'>{chain}</g>",
+      frame => direction * in_degrees(joint.bend(pose_at(squat, frame))),
+    )
+  }
+
+  ankle = ankle_of(squat.lifter)
+  "<g transform='translate({number(ankle.x)} {number(ankle.y)})'>{chain}</g>"
+}
+
+// A shape that tapers from a circle around the joint to a circle at the bone's far end.
+fn flesh(lifter: Lifter, joint: Joint) -> Html {
+  (low_radius, high_radius, inset) = match joint {
+    :ankle => (3.6, 5.8, 0.0)
+    :knee => (5.8, 9.5, 0.0)
+    :hip => (9.5, 9.5, 5.0)
+  }
+
+  unit = girth(lifter)
+  (low, high) = (number(low_radius * unit), number(high_radius * unit))
+  top = number(bone_length(lifter, joint) - inset * unit)
+  """
+    <path class='flesh' d='M-{low} 0A{low} {low} 0 0 1 {low} 0L{high} {top}
+      A{high} {high} 0 0 1 -{high} {top}Z'/>
+    """
+}
+
+fn ring_opacity(squat: Squat, joint: Joint, frame: Frame) -> F64 {
+  if joint.bend(pose_at(squat, frame)) == joint.range(squat.lifter) { 1.0 } else { 0.0 }
+}
+
+// A joint has a ring while it's at its limit, which is bold if it's the one that limits the depth.
+fn bone(squat: Squat, joint: Joint) -> Html {
+  weight: Literal = if squat.limit == :joint(joint) { "bold" } else { "faint" }
+  blink = animate("opacity", frame => ring_opacity(squat, joint, frame))
+  """
+    <line class='bone' y2='{number(bone_length(squat.lifter, joint))}'/>
+    <g transform='scale({number(girth(squat.lifter))})'><circle class='joint' r='2.2'/>
+    <circle class='ring {weight}' r='4.6' opacity='{ring_opacity(squat, joint, bottom_frame)}'>
+    {blink}</circle></g>
+    """
+}
+
+fn head_and_arm(lifter: Lifter) -> Html {
+  hand_x = number(-bar_setback * lifter.torso_cm / girth(lifter))
+  """
+    <g transform='scale({number(girth(lifter))})'>
+    <path class='flesh' d='M-4 0L-2 13H6L5 0Z'/><circle class='flesh' cx='3' cy='18' r='10'/>
+    <path class='flesh' d='M12.5 20L15.5 15L11 13.5Z'/><circle class='eye' cx='8.5' cy='20' r='1.1'/>
+    <path class='arm edge' d='M2 -5L-12 -24L{hand_x} 0'/>
+    <path class='arm' d='M2 -5L-12 -24L{hand_x} 0'/></g>
+    """
+}
+
+fn barbell(lifter: Lifter) -> Html {
+  x = number(-bar_setback * lifter.torso_cm)
+  sleeve: Html = "<circle class='bar' cx='{x}' r='{number(2.8 * girth(lifter))}'/>"
+  if lifter.bar_kg <= empty_bar_kg { return sleeve }
+  "<circle class='plate' cx='{x}' r='{number(19.0 * girth(lifter))}'/>{sleeve}"
+}
+
+pub fn figure(squat: Squat) -> Html {
+  lifter = squat.lifter
+  """
+    <path class='foot' transform='scale({number(lifter.foot_cm)})'
+      d='M-.5 0H.5Q.52 .13 .32 .15L-.1 .33H-.44Q-.53 .15 -.5 0Z'/>
+    {jointed(squat, head_and_arm(lifter), joint => flesh(lifter, joint))}
+    {jointed(squat, barbell(lifter), joint => bone(squat, joint))}
+    """
+}

@@ -1,0 +1,85 @@
+// Lays the lifters out side by side, all to one scale, as an animated SVG file.
+import markup
+import unicode
+import ./body { skeleton }
+import ./descent { Squat }
+import ./figure { figure, reach }
+import ./report { depth_text, lean_text, limit_text }
+import ./svg { number }
+
+// These are in pixels.
+const panel_width = 420
+const panel_height = 640
+const floor_y = 550
+const stage_width = 380.0
+const stage_height = 460.0
+
+// Lifters take these in turn. Each is a class in style.html.
+type Tint = teal | violet | green | rose
+
+const style: Html = embed "style.html"
+
+// Returns the most pixels per centimeter at which this lifter stays on the stage.
+fn largest_scale(squat: Squat) -> F64 {
+  lifter = squat.lifter
+  var half_width = lifter.foot_cm * 0.55, height = 0.0
+  for pose in squat.poses {
+    bones = skeleton(lifter, pose)
+    for point in [bones.ankle, bones.knee, bones.hip, bones.shoulder, bones.bar] {
+      half_width = max(half_width, point.x.abs() + reach(lifter))
+      height = max(height, point.y + reach(lifter))
+    }
+  }
+
+  min(stage_width / 2.0 / half_width, stage_height / height)
+}
+
+fn heading(squat: Squat) -> Html {
+  lifter = squat.lifter
+  """
+    <text class='name' y='38'>{unicode.truncate(lifter.name, 22)}</text>
+    <text class='note' y='60'>shin {number(lifter.shin_cm)} · thigh {number(lifter.thigh_cm)} · torso {number(lifter.torso_cm)} · foot {number(lifter.foot_cm)} cm</text>
+    <text class='note' y='78'>body {number(lifter.body_kg)} kg · bar {number(lifter.bar_kg)} kg</text>
+    """
+}
+
+fn verdict(squat: Squat) -> Html {
+  """
+    <text class='verdict' y='{floor_y + 38}'>{limit_text(squat)}</text>
+    <text y='{floor_y + 60}'>stops {depth_text(squat)}, {lean_text(squat)}</text>
+    """
+}
+
+// The panel's origin is at the top, over the middle of the foot.
+fn panel(squat: Squat, position: Size, scale: F64) -> Html {
+  half = panel_width / 2
+  tint = Tint.all[position % Tint.all.size]
+  """
+    <g class='lifter {tint.name}' transform='translate({position * panel_width + half})'>
+    <rect class='card' x='{6 - half}' y='6' width='{panel_width - 12}' height='{panel_height - 12}' rx='12'/>
+    {heading(squat)}
+    <g class='stage' transform='translate(0 {floor_y}) scale({scale.round_to(4)} {-scale.round_to(4)})'>
+    {figure(squat)}
+    </g>
+    <path class='floor' d='M{20 - half} {floor_y + 1}H{half - 20}'/>
+    {verdict(squat)}
+    </g>
+
+    """
+}
+
+pub fn picture(squats: [Squat]) -> Text {
+  require squats.size > 0
+
+  scale = squats.map(squat => largest_scale(squat)).min() else panic("there's a lifter")
+  panels = List.filled_by(squats.size, position => panel(squats[position], position, scale))
+  width = squats.size * panel_width
+  file: Html = """
+    <svg xmlns='http://www.w3.org/2000/svg' width='{width}' height='{panel_height}' viewBox='0 0 {width} {panel_height}'>
+    <title>A squat for your bones</title>
+    {style}<rect class='page' width='{width}' height='{panel_height}'/>
+    {panels}</svg>
+
+    """
+  file.xml()
+}

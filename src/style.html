@@ -1,0 +1,23 @@
+<style>
+text { font: 14px Helvetica, Arial, sans-serif; fill: #2b2f36; text-anchor: middle }
+.name { font-size: 24px; font-weight: bold; fill: currentColor }
+.note { font-size: 12px; fill: #666c76 }
+.verdict { font-size: 20px; font-weight: bold; fill: #d22f27 }
+.teal { color: #3f8f9b }
+.violet { color: #7a6bb5 }
+.green { color: #5f9452 }
+.rose { color: #b3708f }
+.page { fill: #e9e5dc }
+.card { fill: #fdfcf8 }
+.floor { stroke: #2b2f36; stroke-width: 2 }
+.flesh { fill: currentColor }
+.foot, .bar, .eye { fill: #2b2f36 }
+.arm { fill: none; stroke: currentColor; stroke-width: 5.6; stroke-linecap: round; stroke-linejoin: round }
+.arm.edge { stroke: #2b2f36; stroke-opacity: .3; stroke-width: 7 }
+.plate { fill: #2b2f36; fill-opacity: .1; stroke: #2b2f36; stroke-opacity: .5; stroke-width: .8 }
+.bone { stroke: #fdfcf8; stroke-width: 1.6; stroke-linecap: round }
+.joint { fill: #fdfcf8; stroke: #2b2f36; stroke-width: .6 }
+.ring { fill: none; stroke: #f0372d }
+.ring.bold { stroke-width: 3.4 }
+.ring.faint { stroke-width: 1 }
+</style>
