@@ -1,0 +1,114 @@
+#!/usr/bin/env python3
+"""Plays the saved SVG as a viewer would, and measures what's drawn, at frames and between them."""
+import math
+import os
+import subprocess
+import xml.etree.ElementTree as xml
+from collections import namedtuple
+
+Lifter = namedtuple(
+    "Lifter", "name shin_cm thigh_cm torso_cm foot_cm body_kg bar_kg ankle_deg knee_deg hip_deg")
+TEAM = [
+    Lifter("Short thighs", 42, 38, 54, 25, 70, 80, 36, 145, 135),
+    Lifter("Long thighs", 40, 48, 46, 25, 70, 80, 36, 145, 135),
+    Lifter("Stiff knees", 44, 45, 52, 28, 95, 180, 45, 95, 130),
+    Lifter("Flat back", 40, 50, 42, 24, 60, 20, 12, 150, 170),
+    Lifter("Child & <stick>", 28, 29, 36, 19, 25, 0, 50, 165, 160),
+]
+SVG = "{http://www.w3.org/2000/svg}"
+
+
+def blended(animation, time):
+    """Returns an animation's numbers at a time in frames, which needn't be whole."""
+    values = animation.get("values").split(";")
+    before, after = (map(float, values[at].split()) for at in (math.floor(time), math.ceil(time)))
+    return [a + (b - a) * (time % 1) for a, b in zip(before, after)]
+
+
+def place(element, time, origin=0j, unit=1 + 0j):
+    """Yields each element with its origin and x axis, as complex numbers in centimeters."""
+    kind, _, numbers = element.get("transform", "").rstrip(")").partition("(")
+    numbers = [float(number) for number in numbers.split()]
+    motion = element.find(SVG + "animateTransform")
+    if motion is not None:
+        kind, numbers = motion.get("type"), blended(motion, time)
+    if kind == "translate":
+        origin += unit * complex(*numbers)
+    elif kind == "rotate":
+        unit *= 1j ** (numbers[0] / 90)
+    elif kind == "scale":
+        unit *= numbers[0]
+    yield element, origin, unit
+    for child in element:
+        yield from place(child, time, origin, unit)
+
+
+def drawn(stage, time, name):
+    return [placed for child in stage for placed in place(child, time)
+            if name in placed[0].get("class", "").split()]
+
+
+def joints(stage, time):
+    """Returns the ankle, knee, hip, shoulder and bar, after checking that the bones meet."""
+    bones = [(origin, origin + unit * 1j * float(line.get("y2")))
+             for line, origin, unit in drawn(stage, time, "bone")]
+    assert abs(bones[0][1] - bones[1][0]) + abs(bones[1][1] - bones[2][0]) < 1e-9
+    [(bar, origin, unit)] = drawn(stage, time, "bar")
+    return [start for start, _ in bones] + [bones[2][1], origin + unit * float(bar.get("cx"))]
+
+
+def weights(lifter, ankle, knee, hip, shoulder, bar):
+    """Returns (kg, position) for the bar, head, arms, trunk, thighs, shins and feet."""
+    parts = [(.081, hip, shoulder, 1.3), (.1, hip, shoulder, .8), (.497, hip, shoulder, .5),
+             (.2, knee, hip, .567), (.093, ankle, knee, .567), (.029, 0j, 0j, 0)]
+    return [(lifter.bar_kg, bar)] + [
+        (share * lifter.body_kg, low + (high - low) * along) for share, low, high, along in parts]
+
+
+def center(loads):
+    return sum(kg * at for kg, at in loads) / sum(kg for kg, _ in loads)
+
+
+def check_pose(lifter, stage, time):
+    ankle, knee, hip, shoulder, _ = points = joints(stage, time)
+    bones = [knee - ankle, hip - knee, shoulder - hip]
+    for bone, length in zip(bones, [lifter.shin_cm, lifter.thigh_cm, lifter.torso_cm]):
+        assert abs(abs(bone) - length) < 1e-9, "a bone changed its length"
+
+    [(_, origin, unit)] = drawn(stage, time, "foot")
+    assert (origin, unit, ankle) == (0, lifter.foot_cm, joints(stage, 0)[0]), "the foot moved"
+
+    shin, thigh, back = (math.degrees(math.atan2(bone.real, bone.imag)) for bone in bones)
+    bends = [shin, shin - thigh, back - thigh]
+    for bend, limit in zip(bends, [lifter.ankle_deg, lifter.knee_deg, lifter.hip_deg]):
+        assert -1e-9 <= bend <= limit + 1e-9, "a joint is past its limit"
+
+    assert abs(center(weights(lifter, *points)).real) <= 0.21, "the lifter is off balance"
+
+
+def bottom_frames(stage, frame_count):
+    hips = [joints(stage, frame)[2].imag for frame in range(frame_count)]
+    return [frame for frame, height in enumerate(hips) if height == min(hips)]
+
+
+def main():
+    with open("team.csv", "w") as file:
+        file.writelines(",".join(map(str, row)) + "\n" for row in [Lifter._fields] + TEAM)
+    subprocess.run([os.environ["PROGRAM"], "team.csv"], check=True, stdout=subprocess.DEVNULL)
+    root = xml.parse("squat.svg").getroot()
+
+    # Everything runs on one clock, and is drawn to one scale.
+    [(_, frame_count)] = {(node.get("dur"), node.get("values").count(";") + 1)
+                          for node in root.iter() if node.get("values")}
+    stages = root.findall(".//*[@class='stage']")
+    assert len(stages) == len(TEAM) and len({stage.get("transform") for stage in stages}) == 1
+
+    bottom = bottom_frames(stages[0], frame_count)
+    for lifter, stage in zip(TEAM, stages):
+        print(lifter.name)
+        assert bottom_frames(stage, frame_count) == bottom, "the lifters are out of step"
+        for half_frames in range(2 * frame_count - 1):
+            check_pose(lifter, stage, half_frames / 2)
+
+
+main()
