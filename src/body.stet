@@ -20,7 +20,7 @@ pub fn in_degrees(angle: Angle) -> F64 { F64(angle) / F64(degree) }
 pub data Pose { shin: Angle, thigh: Angle, back: Angle }
 
 // Where the ankle is, in foot lengths from the back of the heel and from the floor.
-pub const ankle_from_heel = 0.25
+const ankle_from_heel = 0.25
 const ankle_height = 0.28
 
 // A high bar rests this far behind the shoulder, in torso lengths.
@@ -47,12 +47,11 @@ pub fn skeleton(lifter: Lifter, pose: Pose) -> Skeleton {
   Skeleton { ankle, knee, hip, shoulder, bar: shoulder + vec2(-spine.y, spine.x) * bar_setback }
 }
 
-// A weight, and the vertical line that it acts along.
-pub data Load { kg: F64, x: F64 }
+pub data Load { kg: F64, center: Point }
 
 fn Load.plus(self, other: Load) -> Load {
   kg = @kg + other.kg
-  Load { kg, x: (@kg * @x + other.kg * other.x) / kg }
+  Load { kg, center: (@center * @kg + other.center * other.kg) / kg }
 }
 
 // `share` is a part's fraction of the body's weight, after Dempster's table, with left and right
@@ -67,31 +66,33 @@ table Part | share: F64 | center: F64 {
   head     | 0.081      | 1.3
 }
 
-fn Part.load(self, lifter: Lifter, from_x: F64, to_x: F64) -> Load {
-  Load { kg: @share * lifter.body_kg, x: from_x + (to_x - from_x) * @center }
+fn Part.load(self, lifter: Lifter, low_end: Point, high_end: Point) -> Load {
+  Load { kg: @share * lifter.body_kg, center: low_end.mix(high_end, @center) }
 }
 
 fn load_above_hip(lifter: Lifter, bones: Skeleton) -> Load {
-  var load = Load { kg: lifter.bar_kg, x: bones.bar.x }
+  var load = Load { kg: lifter.bar_kg, center: bones.bar }
   for part in [Part.trunk, :arms, :head] {
-    load = load.plus(part.load(lifter, bones.hip.x, bones.shoulder.x))
+    load = load.plus(part.load(lifter, bones.hip, bones.shoulder))
   }
 
   load
 }
 
 fn load_above_knee(lifter: Lifter, bones: Skeleton) -> Load {
-  load_above_hip(lifter, bones).plus(Part.thighs.load(lifter, bones.knee.x, bones.hip.x))
+  load_above_hip(lifter, bones).plus(Part.thighs.load(lifter, bones.knee, bones.hip))
 }
 
-// Returns how far the combined center of weight, of body and bar, is ahead of the middle of the
-// foot, in centimeters.
-pub fn weight_offset(lifter: Lifter, pose: Pose) -> F64 {
+// Returns the combined center of weight, of the body and the bar.
+pub fn center_of_weight(lifter: Lifter, pose: Pose) -> Point {
   bones = skeleton(lifter, pose)
-  shins = Part.shins.load(lifter, bones.ankle.x, bones.knee.x)
-  feet = Part.feet.load(lifter, -lifter.foot_cm / 2.0, lifter.foot_cm / 2.0)
-  load_above_knee(lifter, bones).plus(shins).plus(feet).x
+  shins = Part.shins.load(lifter, bones.ankle, bones.knee)
+  toe = vec2(lifter.foot_cm / 2.0, 0.0)
+  load_above_knee(lifter, bones).plus(shins).plus(Part.feet.load(lifter, -toe, toe)).center
 }
+
+// Returns how far that center is ahead of the middle of the foot, in centimeters.
+pub fn weight_offset(lifter: Lifter, pose: Pose) -> F64 { center_of_weight(lifter, pose).x }
 
 const gravity = 9.80665
 
@@ -104,11 +105,11 @@ pub fn Lever.torque_nm(self) -> F64 { @load.kg * gravity * @arm_cm / 100.0 }
 pub fn hip_lever(lifter: Lifter, pose: Pose) -> Lever {
   bones = skeleton(lifter, pose)
   load = load_above_hip(lifter, bones)
-  Lever { joint: bones.hip, load, arm_cm: load.x - bones.hip.x }
+  Lever { joint: bones.hip, load, arm_cm: load.center.x - bones.hip.x }
 }
 
 pub fn knee_lever(lifter: Lifter, pose: Pose) -> Lever {
   bones = skeleton(lifter, pose)
   load = load_above_knee(lifter, bones)
-  Lever { joint: bones.knee, load, arm_cm: bones.knee.x - load.x }
+  Lever { joint: bones.knee, load, arm_cm: bones.knee.x - load.center.x }
 }

@@ -8,14 +8,14 @@ import ./body { ankle_of, bar_setback, in_degrees }
 import ./descent { Squat }
 import ./joints { Joint }
 import ./lifter { Lifter }
-import ./svg { animate, number, rotating }
+import ./svg { animate, number, pair, rotating }
 import ./timeline { Frame, bottom_frame, pose_at }
 
 const empty_bar_kg = 20.0
 
 // Flesh, head and plates are only for looks. They're sized in this unit, which is about 1 cm for an
 // adult.
-fn girth(lifter: Lifter) -> F64 { (lifter.shin_cm + lifter.thigh_cm + lifter.torso_cm) / 134.0 }
+pub fn girth(lifter: Lifter) -> F64 { (lifter.shin_cm + lifter.thigh_cm + lifter.torso_cm) / 134.0 }
 
 // Nothing is drawn further than this from a joint or the bar, apart from the foot.
 pub fn reach(lifter: Lifter) -> F64 { 31.0 * girth(lifter) }
@@ -42,8 +42,7 @@ fn jointed(squat: Squat, top: Html, draw: fn(Joint) -> Html) -> Html {
     )
   }
 
-  ankle = ankle_of(squat.lifter)
-  "<g transform='translate({number(ankle.x)} {number(ankle.y)})'>{chain}</g>"
+  "<g transform='translate({pair(ankle_of(squat.lifter))})'>{chain}</g>"
 }
 
 // A shape that tapers from a circle around the joint to a circle at the bone's far end.

@@ -4,6 +4,7 @@ import unicode
 import ./body { skeleton }
 import ./descent { Squat }
 import ./figure { figure, reach }
+import ./marks { bar_trail, plumb_line }
 import ./report { depth_text, lean_text, limit_text }
 import ./svg { number }
 
@@ -60,6 +61,8 @@ fn panel(squat: Squat, position: Size, scale: F64) -> Html {
     {heading(squat)}
     <g class='stage' transform='translate(0 {floor_y}) scale({scale.round_to(4)} {-scale.round_to(4)})'>
     {figure(squat)}
+    {plumb_line(squat)}
+    {bar_trail(squat)}
     </g>
     <path class='floor' d='M{20 - half} {floor_y + 1}H{half - 20}'/>
     {verdict(squat)}

@@ -20,4 +20,9 @@ text { font: 14px Helvetica, Arial, sans-serif; fill: #2b2f36; text-anchor: midd
 .ring { fill: none; stroke: #f0372d }
 .ring.bold { stroke-width: 3.4 }
 .ring.faint { stroke-width: 1 }
+.plumb { stroke: #2b2f36; stroke-opacity: .55; stroke-width: .4; stroke-dasharray: 1.5 1.5 }
+.weight { fill: #fdfcf8; stroke: #2b2f36; stroke-width: .5 }
+.ink { fill: #2b2f36 }
+.trail { fill: none; stroke: #d6249f; stroke-width: 1.3; stroke-linejoin: round }
+.trail.ahead { stroke-opacity: .2 }
 </style>

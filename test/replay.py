@@ -86,6 +86,25 @@ def check_pose(lifter, stage, time):
     assert abs(center(weights(lifter, *points)).real) <= 0.21, "the lifter is off balance"
 
 
+def animated(element, attribute, time):
+    return blended(element.find(f"{SVG}animate[@attributeName='{attribute}']"), time)[0]
+
+
+def check_marks(lifter, stage, frame, bottom_frame):
+    points = joints(stage, frame)
+    [(_, origin, _)] = drawn(stage, frame, "weight")
+    assert abs(origin - center(weights(lifter, *points))) < 0.03, "the weight's mark is astray"
+
+    # The trail ends at the bar on the way down, and then stays whole.
+    [(trail, _, _)] = drawn(stage, frame, "behind")
+    numbers = [float(number) for number in trail.get("points").split()]
+    path = [complex(x, y) for x, y in zip(numbers[::2], numbers[1::2])]
+    passed = path[:min(frame, bottom_frame) + 1]
+    assert abs(passed[-1] - joints(stage, len(passed) - 1)[4]) < 0.03, "the trail left the bar"
+    shown = float(trail.get("stroke-dasharray")) - animated(trail, "stroke-dashoffset", frame)
+    assert abs(shown - sum(abs(b - a) for a, b in zip(passed, passed[1:]))) < 0.1
+
+
 def bottom_frames(stage, frame_count):
     hips = [joints(stage, frame)[2].imag for frame in range(frame_count)]
     return [frame for frame, height in enumerate(hips) if height == min(hips)]
@@ -109,6 +128,8 @@ def main():
         assert bottom_frames(stage, frame_count) == bottom, "the lifters are out of step"
         for half_frames in range(2 * frame_count - 1):
             check_pose(lifter, stage, half_frames / 2)
+        for frame in range(frame_count):
+            check_marks(lifter, stage, frame, bottom[0])
 
 
 main()

@@ -1,0 +1,40 @@
+// What a coach would draw over the figure. Like the figure, it's in centimeters with y up.
+import markup
+import ./body { center_of_weight, skeleton }
+import ./descent { Squat }
+import ./figure { girth }
+import ./svg { animate, moving, number, pair }
+import ./timeline { bottom_frame, pose_at }
+
+// The line above the middle of the foot, and the center of weight that rides down it.
+pub fn plumb_line(squat: Squat) -> Html {
+  lifter = squat.lifter
+  symbol: Html = """
+    <g transform='scale({number(girth(lifter))})'><circle class='weight' r='2.8'/>
+    <path class='ink' d='M-2.8 0H2.8A2.8 2.8 0 0 1 0 2.8V-2.8A2.8 2.8 0 0 0 -2.8 0Z'/></g>
+    """
+  """
+    <line class='plumb' y2='{number(skeleton(lifter, squat.standing()).bar.y)}'/>
+    {moving(symbol, frame => center_of_weight(lifter, pose_at(squat, frame)))}
+    """
+}
+
+// The bar's whole path is drawn faintly, and is inked in as the bar goes down it.
+pub fn bar_trail(squat: Squat) -> Html {
+  path =
+    List.filled_by(bottom_frame + 1, frame => skeleton(squat.lifter, pose_at(squat, frame)).bar)
+  var traveled: List<F64> = [0.0]
+  for frame in 1..path.size {
+    traveled.push(traveled[frame - 1] + (path[frame] - path[frame - 1]).length())
+  }
+
+  // One dash is as long as the path, and is pulled back by the distance that's left to go.
+  total = traveled[bottom_frame]
+  growth = animate("stroke-dashoffset", frame => total - traveled[min(frame, bottom_frame)])
+  points = path.map(point => pair(point)).join(" ")
+  """
+    <polyline class='trail ahead' points='{points}'/>
+    <polyline class='trail behind' points='{points}' stroke-dasharray='{number(total)}'>
+    {growth}</polyline>
+    """
+}
