@@ -1,10 +1,11 @@
 // What a coach would draw over the figure. Like the figure, it's in centimeters with y up.
 import markup
-import ./body { center_of_weight, skeleton }
+import vectors { vec2 }
+import ./body { Lever, center_of_weight, hip_lever, knee_lever, skeleton }
 import ./descent { Squat }
 import ./figure { girth }
 import ./svg { animate, moving, number, pair }
-import ./timeline { bottom_frame, pose_at }
+import ./timeline { Frame, bottom_frame, last_frame, pose_at }
 
 // The line above the middle of the foot, and the center of weight that rides down it.
 pub fn plumb_line(squat: Squat) -> Html {
@@ -36,5 +37,28 @@ pub fn bar_trail(squat: Squat) -> Html {
     <polyline class='trail ahead' points='{points}'/>
     <polyline class='trail behind' points='{points}' stroke-dasharray='{number(total)}'>
     {growth}</polyline>
+    """
+}
+
+// A level line from the joint to the line of the weight that it carries, which is an arrow.
+fn lever_mark(name: Literal, unit: F64, lever_at: fn(Frame) -> Lever) -> Html {
+  levers = List.filled_by(last_frame + 1, frame => lever_at(frame))
+  spans = levers.map(lever => lever.load.center.x - lever.joint.x)
+  arrow = moving(
+    "<path transform='scale({number(unit)})' d='M0 -1L3 4.5H1V9H-1V4.5H-3Z'/>",
+    frame => vec2(spans[frame], 0.0),
+  )
+  line: Html = """
+    <line class='{name}-arm' x2='{number(spans[bottom_frame])}'>
+    {animate("x2", frame => spans[frame])}</line>
+    """
+  "<g class='lever {name}'>{moving("{line}{arrow}", frame => levers[frame].joint)}</g>"
+}
+
+pub fn lever_marks(squat: Squat) -> Html {
+  lifter = squat.lifter
+  """
+    {lever_mark("hip", girth(lifter), frame => hip_lever(lifter, pose_at(squat, frame)))}
+    {lever_mark("knee", girth(lifter), frame => knee_lever(lifter, pose_at(squat, frame)))}
     """
 }

@@ -4,7 +4,7 @@ import unicode
 import ./body { skeleton }
 import ./descent { Squat }
 import ./figure { figure, reach }
-import ./marks { bar_trail, plumb_line }
+import ./marks { bar_trail, lever_marks, plumb_line }
 import ./report { depth_text, lean_text, limit_text }
 import ./svg { number }
 
@@ -63,6 +63,7 @@ fn panel(squat: Squat, position: Size, scale: F64) -> Html {
     {figure(squat)}
     {plumb_line(squat)}
     {bar_trail(squat)}
+    {lever_marks(squat)}
     </g>
     <path class='floor' d='M{20 - half} {floor_y + 1}H{half - 20}'/>
     {verdict(squat)}

@@ -25,4 +25,8 @@ text { font: 14px Helvetica, Arial, sans-serif; fill: #2b2f36; text-anchor: midd
 .ink { fill: #2b2f36 }
 .trail { fill: none; stroke: #d6249f; stroke-width: 1.3; stroke-linejoin: round }
 .trail.ahead { stroke-opacity: .2 }
+.hip { color: #f59b00 }
+.knee { color: #19a9f5 }
+.lever line { stroke: currentColor; stroke-width: 1.8; stroke-linecap: round }
+.lever path { fill: currentColor; stroke: #2b2f36; stroke-width: .3 }
 </style>

@@ -105,6 +105,15 @@ def check_marks(lifter, stage, frame, bottom_frame):
     assert abs(shown - sum(abs(b - a) for a, b in zip(passed, passed[1:]))) < 0.1
 
 
+def check_levers(lifter, stage, frame):
+    points = joints(stage, frame)
+    loads = weights(lifter, *points)
+    for name, joint, above in [("hip", points[2], loads[:4]), ("knee", points[1], loads[:5])]:
+        [(line, origin, _)] = drawn(stage, frame, name + "-arm")
+        assert abs(origin - joint) < 0.03, "a lever is off its joint"
+        assert abs(origin.real + animated(line, "x2", frame) - center(above).real) < 0.03
+
+
 def bottom_frames(stage, frame_count):
     hips = [joints(stage, frame)[2].imag for frame in range(frame_count)]
     return [frame for frame, height in enumerate(hips) if height == min(hips)]
@@ -130,6 +139,7 @@ def main():
             check_pose(lifter, stage, half_frames / 2)
         for frame in range(frame_count):
             check_marks(lifter, stage, frame, bottom[0])
+            check_levers(lifter, stage, frame)
 
 
 main()
