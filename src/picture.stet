@@ -4,16 +4,17 @@ import unicode
 import ./body { skeleton }
 import ./descent { Squat }
 import ./figure { figure, reach }
+import ./gauges { gauges, peak_torque_nm }
 import ./marks { bar_trail, lever_marks, plumb_line }
 import ./report { depth_text, lean_text, limit_text }
 import ./svg { number }
 
 // These are in pixels.
 const panel_width = 420
-const panel_height = 640
-const floor_y = 550
+const panel_height = 714
+const floor_y = 510
 const stage_width = 380.0
-const stage_height = 460.0
+const stage_height = 425.0
 
 // Lifters take these in turn. Each is a class in style.html.
 type Tint = teal | violet | green | rose
@@ -46,13 +47,13 @@ fn heading(squat: Squat) -> Html {
 
 fn verdict(squat: Squat) -> Html {
   """
-    <text class='verdict' y='{floor_y + 38}'>{limit_text(squat)}</text>
-    <text y='{floor_y + 60}'>stops {depth_text(squat)}, {lean_text(squat)}</text>
+    <text class='verdict' y='{floor_y + 32}'>{limit_text(squat)}</text>
+    <text y='{floor_y + 53}'>stops {depth_text(squat)}, {lean_text(squat)}</text>
     """
 }
 
 // The panel's origin is at the top, over the middle of the foot.
-fn panel(squat: Squat, position: Size, scale: F64) -> Html {
+fn panel(squat: Squat, position: Size, scale: F64, full_nm: F64) -> Html {
   half = panel_width / 2
   tint = Tint.all[position % Tint.all.size]
   """
@@ -67,6 +68,7 @@ fn panel(squat: Squat, position: Size, scale: F64) -> Html {
     </g>
     <path class='floor' d='M{20 - half} {floor_y + 1}H{half - 20}'/>
     {verdict(squat)}
+    <g transform='translate(0 {floor_y + 100})'>{gauges(squat, full_nm)}</g>
     </g>
 
     """
@@ -76,7 +78,8 @@ pub fn picture(squats: [Squat]) -> Text {
   require squats.size > 0
 
   scale = squats.map(squat => largest_scale(squat)).min() else panic("there's a lifter")
-  panels = List.filled_by(squats.size, position => panel(squats[position], position, scale))
+  full_nm = squats.map(squat => peak_torque_nm(squat)).max() else panic("there's a lifter")
+  panels = List.filled_by(squats.size, at => panel(squats[at], at, scale, full_nm))
   width = squats.size * panel_width
   file: Html = """
     <svg xmlns='http://www.w3.org/2000/svg' width='{width}' height='{panel_height}' viewBox='0 0 {width} {panel_height}'>

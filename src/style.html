@@ -29,4 +29,12 @@ text { font: 14px Helvetica, Arial, sans-serif; fill: #2b2f36; text-anchor: midd
 .knee { color: #19a9f5 }
 .lever line { stroke: currentColor; stroke-width: 1.8; stroke-linecap: round }
 .lever path { fill: currentColor; stroke: #2b2f36; stroke-width: .3 }
+.bend { color: #7d848f }
+.limiting { color: #d22f27 }
+.gauge text { font-size: 13px }
+.gauge .label { text-anchor: end }
+.gauge .reading { text-anchor: start }
+.limiting text { font-weight: bold; fill: currentColor }
+.track { fill: #e9e5dc }
+.fill { fill: currentColor }
 </style>

@@ -114,6 +114,29 @@ def check_levers(lifter, stage, frame):
         assert abs(origin.real + animated(line, "x2", frame) - center(above).real) < 0.03
 
 
+def torques(lifter, stage, frame):
+    """Returns the torques at the hip and the knee, in newton meters."""
+    points = joints(stage, frame)
+    loads = weights(lifter, *points)
+    return (sum(kg * 9.80665 * (at - points[2]).real / 100 for kg, at in loads[:4]),
+            sum(kg * 9.80665 * (points[1] - at).real / 100 for kg, at in loads[:5]))
+
+
+def check_gauges(root, stages, frame_count, bottom_frame):
+    played = [[torques(lifter, stage, frame) for frame in range(frame_count)]
+              for lifter, stage in zip(TEAM, stages)]
+    peak = max(abs(torque) for frames in played for both in frames for torque in both)
+    for which, name in enumerate(["hip", "knee"]):
+        gauges = root.findall(f".//*[@class='gauge {name}']")
+        assert len(gauges) == len(TEAM)
+        for gauge, frames in zip(gauges, played):
+            _, reading, track, fill = gauge
+            assert abs(int(reading.text.split()[2]) - frames[bottom_frame][which]) < 0.6
+            for frame, both in enumerate(frames):
+                share = animated(fill, "width", frame) / float(track.get("width"))
+                assert abs(share - abs(both[which]) / peak) < 0.002, "a gauge is off the scale"
+
+
 def bottom_frames(stage, frame_count):
     hips = [joints(stage, frame)[2].imag for frame in range(frame_count)]
     return [frame for frame, height in enumerate(hips) if height == min(hips)]
@@ -140,6 +163,7 @@ def main():
         for frame in range(frame_count):
             check_marks(lifter, stage, frame, bottom[0])
             check_levers(lifter, stage, frame)
+    check_gauges(root, stages, frame_count, bottom[0])
 
 
 main()

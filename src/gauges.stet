@@ -1,0 +1,58 @@
+// The bars below a figure, which fill as it moves. They're in pixels, centered on x = 0.
+import markup
+import ./body { Lever, hip_lever, knee_lever }
+import ./descent { Squat }
+import ./joints { Joint }
+import ./report { bend_text, lever_text }
+import ./svg { animate, number }
+import ./timeline { Frame, bottom_frame, pose_at }
+
+const row_height = 20
+const full_width = 160.0
+
+// Returns the greatest torque at either joint, anywhere in the squat.
+pub fn peak_torque_nm(squat: Squat) -> F64 {
+  var peak = 0.0
+  for pose in squat.poses {
+    peak = max(peak, hip_lever(squat.lifter, pose).torque_nm().abs())
+    peak = max(peak, knee_lever(squat.lifter, pose).torque_nm().abs())
+  }
+
+  peak
+}
+
+fn gauge(row: Int, style: Literal, label: Str, reading: Str, fill: fn(Frame) -> F64) -> Html {
+  """
+    <g class='gauge {style}' transform='translate(0 {row * row_height})'>
+    <text class='label' x='-100'>{label}</text><text class='reading' x='78'>{reading}</text>
+    <rect class='track' x='-90' y='-10' height='11' width='{full_width}'/>
+    <rect class='fill' x='-90' y='-10' height='11' width='{number(full_width * fill(bottom_frame))}'>
+    {animate("width", frame => full_width * fill(frame))}</rect></g>
+
+    """
+}
+
+// It shows how much of the joint's range is used, so one that can't bend at all is always full.
+fn bend_gauge(row: Int, squat: Squat, joint: Joint) -> Html {
+  range = joint.range(squat.lifter)
+  style: Literal = if squat.limit == :joint(joint) { "limiting" } else { "bend" }
+  gauge(row, style, "{joint.name} bend", bend_text(squat, joint), frame => {
+    if range == 0 { 1.0 } else { F64(joint.bend(pose_at(squat, frame))) / F64(range) }
+  })
+}
+
+fn lever_gauge(row: Int, name: Literal, full_nm: F64, lever_at: fn(Frame) -> Lever) -> Html {
+  gauge(row, name, "{name} leverage", lever_text(lever_at(bottom_frame)), frame => {
+    if full_nm == 0.0 { 0.0 } else { lever_at(frame).torque_nm().abs() / full_nm }
+  })
+}
+
+// `full_nm` is the torque that fills a leverage gauge, which has to be the same for all lifters.
+pub fn gauges(squat: Squat, full_nm: F64) -> Html {
+  lifter = squat.lifter
+  var rows = List<Html>()
+  for row, joint in Joint.all { rows.push(bend_gauge(row, squat, joint)) }
+  rows.push(lever_gauge(3, "hip", full_nm, frame => hip_lever(lifter, pose_at(squat, frame))))
+  rows.push(lever_gauge(4, "knee", full_nm, frame => knee_lever(lifter, pose_at(squat, frame))))
+  "<g class='gauge'><text class='reading note' x='78' y='-17'>at the bottom</text></g>\n{rows}"
+}
