@@ -12,6 +12,7 @@ import ./svg { number }
 // These are in pixels.
 const panel_width = 420
 const panel_height = 714
+const page_height = panel_height + 28
 const floor_y = 510
 const stage_width = 380.0
 const stage_height = 425.0
@@ -20,6 +21,7 @@ const stage_height = 425.0
 type Tint = teal | violet | green | rose
 
 const style: Html = embed "style.html"
+const legend: Html = embed "legend.html"
 
 // Returns the most pixels per centimeter at which this lifter stays on the stage.
 fn largest_scale(squat: Squat) -> F64 {
@@ -82,10 +84,10 @@ pub fn picture(squats: [Squat]) -> Text {
   panels = List.filled_by(squats.size, at => panel(squats[at], at, scale, full_nm))
   width = squats.size * panel_width
   file: Html = """
-    <svg xmlns='http://www.w3.org/2000/svg' width='{width}' height='{panel_height}' viewBox='0 0 {width} {panel_height}'>
+    <svg xmlns='http://www.w3.org/2000/svg' width='{width}' height='{page_height}' viewBox='0 0 {width} {page_height}'>
     <title>A squat for your bones</title>
-    {style}<rect class='page' width='{width}' height='{panel_height}'/>
-    {panels}</svg>
+    {style}<rect class='page' width='{width}' height='{page_height}'/>
+    {panels}<g transform='translate({width / 2} {panel_height + 15})'>{legend}</g></svg>
 
     """
   file.xml()

@@ -37,4 +37,5 @@ text { font: 14px Helvetica, Arial, sans-serif; fill: #2b2f36; text-anchor: midd
 .limiting text { font-weight: bold; fill: currentColor }
 .track { fill: #e9e5dc }
 .fill { fill: currentColor }
+.legend text { font-size: 13px; text-anchor: start }
 </style>
