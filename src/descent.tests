@@ -47,7 +47,7 @@ test "any person starts straight, stays balanced and can go no lower" (person: P
   expect_sound(descend(person.lifter()))
 }
 
-test "so does any lifter that the ranges allow, unless they can't stand" (lifter: Lifter) {
+fn expect_sound_or_unable_to_stand(lifter: Lifter) {
   squat = descend(lifter) catch _ {
     expect not model_can_balance(lifter, 0)
     expect not model_can_balance(lifter, -Joint.ankle.range(lifter))
@@ -55,6 +55,10 @@ test "so does any lifter that the ranges allow, unless they can't stand" (lifter
   }
 
   expect_sound(squat)
+}
+
+test "so does any lifter that the ranges allow, unless they can't stand" (lifter: Lifter) {
+  expect_sound_or_unable_to_stand(lifter)
 }
 
 test "loosening the joint that's named lets a person go deeper" (person: Person) {
@@ -70,4 +74,23 @@ test "loosening the joint that's named lets a person go deeper" (person: Person)
   if joint is :knee or (joint is :ankle and is_tie) { looser.knee_deg += 5 }
   if joint is :hip { looser.hip_deg += 5 }
   expect descend(looser).bottom().thigh > thigh
+}
+
+// The solver's steps are coarsest with the longest bones, so these are the hardest to balance.
+test "every corner of the allowed sizes is solved" {
+  set_time_limit(120s)
+
+  (body_kg, bar_kg) = each((1.0, 1000.0), (1000.0, 0.0))
+  (ankle, knee, hip) = each((90, 180, 180), (90, 90, 180), (90, 180, 90), (5, 180, 180))
+  lifter = Lifter {
+    ..with_ranges(Degrees.units(ankle * 100), Degrees.units(knee * 100), Degrees.units(hip * 100)),
+    shin_cm: each(5.0, 200.0),
+    thigh_cm: each(5.0, 200.0),
+    torso_cm: each(5.0, 200.0),
+    foot_cm: each(5.0, 200.0),
+    body_kg,
+    bar_kg,
+  }
+
+  expect_sound_or_unable_to_stand(lifter)
 }

@@ -27,6 +27,14 @@ expect_exit 0 "$PROGRAM" team.csv
 expect_text out 'Ben is limited by the ankle'
 expect_text squat.svg 'limited by the ankle'
 
+# There's no limit on how many are compared, so try a whole club.
+head -n 1 team.csv > club.csv
+for n in $(seq 200); do
+  echo "Lifter $n,42,$((35 + n % 20)),50,25,70,$n,$((20 + n % 30)),145,135"
+done >> club.csv
+expect_exit 0 "$PROGRAM" club.csv --out club.svg
+[ "$(grep -c "class='stage'" club.svg)" = 200 ]
+
 expect_exit 2 "$PROGRAM" missing
 expect_text err 'no such file or folder'
 
