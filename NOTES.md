@@ -7,8 +7,10 @@
   one of them, the other leans further to keep the balance.
 - **Which joint is "the" limit?** Because of that trade, two joints have usually run out at the
   bottom. The one named is the one that holds its bone most upright, and so forced the other to
-  cover for it.
+  cover for it. In a tie it's the knee, then the hip.
 - **What is depth?** It's the thigh's angle, as in "parallel", and not the height of the hip.
+- **What if no joint stops the lifter?** The descent also ends when the hip has sunk to the height
+  of the ankle. Then the floor is named, and no joint.
 
 ## Rules that must always hold
 
@@ -19,3 +21,18 @@
 5. The joint that's blamed for my depth has really run out.
 6. Everyone I'm compared with reaches the bottom on the same frame as I do.
 7. The leverage shown at my hip and knee is that of the pose that's drawn.
+
+## Other rules
+
+- The squat is a high-bar back squat, seen in one plane: stance width and turned-out knees don't count.
+- The back is one rigid bone, which leans no further than level, and never backward.
+- Body weight is shared among the parts as in an average adult. The head and arms ride on the torso,
+  so arm length isn't asked for.
+- The ankle is a quarter of the foot's length from the heel. The bar is a tenth of the torso's length
+  behind the shoulder.
+- A lifter who can't balance even when standing is refused by name, and nothing is saved.
+- Lifters are drawn in one row, in the file's order, with one scale for lengths and one for torques.
+- The animation loops every 6.48 seconds. A viewer that can't animate shows the bottom.
+- The numbers in the picture and the report are those at the bottom, which needn't be the peak.
+- A name wider than 22 characters is cut short in the picture.
+- An existing output file is replaced, unless it's the file of lifters.

@@ -8,7 +8,7 @@ import ./lifter { Lifter }
 // over backward has used all of their lean first.
 const tolerance_cm = 0.2
 
-// Past this, leaning would bring the weight back again.
+// Nobody squats with the shoulders below the hips, where the bar would roll off.
 const flat_back = 90 * degree
 
 pub fn is_balanced(lifter: Lifter, pose: Pose) -> Bool {
