@@ -57,7 +57,7 @@ Angles may have up to two decimals.
 - Everyone reaches the bottom on the same frame and leaves it on the same frame, apart from someone
   who can't go down at all.
 - The descent skips no depth, and stops only when the solver finds no pose 0.01° lower, or that pose
-  is on the floor. That the solver misses no pose is only tested, against a search over all poses.
+  is on the floor. That the solver misses no pose is only tested, against a grid search of poses.
 
 **Checked on every run:**
 - Each pose has its center of weight within 2 mm of the middle of the foot. Working out that center
