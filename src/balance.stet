@@ -1,6 +1,6 @@
 // Solves for the balanced pose at one depth.
 import ./body { Angle, Pose, degree, weight_offset }
-import ./joints { Joint, is_within_limits }
+import ./joints { Joint, is_parallel_unless_held, is_within_limits }
 import ./lifter { Lifter }
 
 // Keep this above the 0.105 cm that the weight can move when each of the longest bones turns by one
@@ -44,6 +44,8 @@ pub fn balanced_pose(lifter: Lifter, thigh: Angle) -> Pose? {
   claim if result is some(pose) {
     pose.thigh == thigh and is_within_limits(lifter, pose) and is_balanced(lifter, pose)
   }
+
+  claim if result is some(pose) { is_parallel_unless_held(lifter, pose) }
 
   // Someone who stands straight leans a little from the ankles, so the thigh starts out negative.
   // With any less lean than that, the knee and the hip would bend backward.

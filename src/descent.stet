@@ -1,7 +1,7 @@
 // Lowers a lifter from standing to the last balanced pose, and says what stopped them there.
 import ./balance { balanced_pose, is_balanced }
 import ./body { Pose, skeleton }
-import ./joints { Joint, is_within_limits }
+import ./joints { Joint, is_parallel_unless_held, is_within_limits }
 import ./lifter { Lifter }
 
 // Someone with short shins and very free joints sits on the floor before any joint stops them.
@@ -17,6 +17,7 @@ pub type Squat {
   claim every pose in @poses {
     is_within_limits(@lifter, pose) and is_balanced(@lifter, pose)
   }
+  claim every pose in @poses { is_parallel_unless_held(@lifter, pose) }
   claim every i in 0..@poses.size { @poses[i].thigh == @poses[0].thigh + i }
 
 pub fn Squat.standing(self) -> Pose { @poses[0] }
@@ -33,6 +34,7 @@ pub CannotStand is Shown {
 // Returns the balanced pose with straight knees and the most lean from the ankles.
 fn standing_pose(lifter: Lifter) -> Pose? {
   claim if result is some(pose) { is_within_limits(lifter, pose) and is_balanced(lifter, pose) }
+  claim if result is some(pose) { is_parallel_unless_held(lifter, pose) }
 
   for thigh in -Joint.ankle.range(lifter)..=0 {
     if balanced_pose(lifter, thigh) is some(pose) { return pose }

@@ -30,6 +30,13 @@ test "the floor stops a lifter whose joints don't" {
   expect 0.0 <= bones.hip.y - bones.ankle.y < 0.05
 }
 
+test "a back that has come level leans no further, though the hip has room" {
+  squat = descend(Lifter { ..with_ranges(5, 180, 180), thigh_cm: 55.0, torso_cm: 40.0 })
+  bottom = squat.bottom()
+  expect bottom.back == 90 * degree and bottom.thigh < 80 * degree
+  expect squat.limit == :joint(:ankle)
+}
+
 test "longer thighs and a shorter torso cost depth" {
   leggy = descend(Lifter { ..average, thigh_cm: 50.0, torso_cm: 44.0 })
   expect leggy.bottom().thigh < descend(average).bottom().thigh - 10 * degree

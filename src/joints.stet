@@ -1,5 +1,5 @@
 // How far each joint bends in a pose, and how far it may.
-import ./body { Angle, Pose }
+import ./body { Angle, Pose, degree }
 import ./lifter { Lifter }
 
 pub type Joint = ankle | knee | hip
@@ -26,9 +26,27 @@ pub fn Joint.room(self, lifter: Lifter, thigh: Angle) -> Angle {
   @range(lifter) - @bend(Pose { shin: 0, thigh, back: 0 })
 }
 
-// This is for claims, so it's spelled out and shares nothing with the methods above.
+// The rest is for claims, so it's spelled out and shares nothing with the methods above.
+
+// No joint is past its limit or bent backward, and the back is between upright and level.
 pub spec fn is_within_limits(lifter: Lifter, pose: Pose) -> Bool {
   0 <= pose.shin <= lifter.ankle_deg.units
     and 0 <= pose.shin + pose.thigh <= lifter.knee_deg.units
     and 0 <= pose.thigh + pose.back <= lifter.hip_deg.units
+    and 0 <= pose.back <= 90 * degree
+}
+
+pub spec fn has_run_out(lifter: Lifter, pose: Pose, joint: Joint) -> Bool {
+  match joint {
+    :ankle => pose.shin == lifter.ankle_deg.units
+    :knee => pose.shin + pose.thigh == lifter.knee_deg.units
+    :hip => pose.thigh + pose.back == lifter.hip_deg.units
+  }
+}
+
+// The shin and the back are parallel, unless a joint that has run out holds the more upright one.
+pub spec fn is_parallel_unless_held(lifter: Lifter, pose: Pose) -> Bool {
+  is_shin_held = has_run_out(lifter, pose, :ankle) or has_run_out(lifter, pose, :knee)
+  (pose.shin >= pose.back or is_shin_held)
+    and (pose.back >= pose.shin or has_run_out(lifter, pose, :hip))
 }
