@@ -1,7 +1,7 @@
 // Lowers a lifter from standing to the last balanced pose, and says what stopped them there.
 import ./balance { balanced_pose, is_balanced }
 import ./body { Pose, skeleton }
-import ./joints { Joint, is_parallel_unless_held, is_within_limits }
+import ./joints { Joint, is_parallel_unless_held, is_the_one_to_name, is_within_limits }
 import ./lifter { Lifter }
 
 // Someone with short shins and very free joints sits on the floor before any joint stops them.
@@ -52,7 +52,7 @@ fn is_on_floor(lifter: Lifter, pose: Pose) -> Bool {
 // lean, since the other only ran out by covering for it. The ankle comes last in a tie, as the
 // others lose room with every step down and it doesn't.
 fn limiting_joint(lifter: Lifter, bottom: Pose) -> Joint {
-  claim result.bend(bottom) == result.range(lifter)
+  claim is_the_one_to_name(lifter, bottom, result)
 
   joint = [Joint.knee, :hip, :ankle].min_by(one => one.room(lifter, bottom.thigh))
     else panic("there are three joints")
@@ -66,7 +66,7 @@ pub fn descend(lifter: Lifter) -> Squat {
     bottom = result.bottom()
     next = balanced_pose(lifter, bottom.thigh + 1)
     match result.limit {
-      :joint(joint) => next is none and joint.bend(bottom) == joint.range(lifter)
+      :joint(joint) => next is none and is_the_one_to_name(lifter, bottom, joint)
       :floor => next is some(pose) and is_on_floor(lifter, pose)
     }
   }

@@ -19,6 +19,20 @@ test "a joint that can't bend at all is named" {
   expect descend(with_ranges(0, 0, 135)).limit == :joint(:knee)
 }
 
+test "in a tie, the knee is named, and then the hip" {
+  (lifter, named) = each(
+    (with_ranges(35.35, 100, 100), Joint.knee),
+    (with_ranges(60, 100, 100), Joint.knee),
+    (with_ranges(35.55, 145, 101), Joint.hip),
+  )
+  squat = descend(lifter)
+  expect squat.limit == :joint(named)
+
+  // It's a real tie, so another joint leaves just as much room.
+  thigh = squat.bottom().thigh
+  expect Joint.all.count(joint => joint.room(lifter, thigh) == named.room(lifter, thigh)) >= 2
+}
+
 test "someone who can't lean at all can't get their weight over the middle of the foot" {
   expect descend(with_ranges(0, 145, 0)) fails CannotStand { name: "Avery" }
 }

@@ -50,3 +50,16 @@ pub spec fn is_parallel_unless_held(lifter: Lifter, pose: Pose) -> Bool {
   (pose.shin >= pose.back or is_shin_held)
     and (pose.back >= pose.shin or has_run_out(lifter, pose, :hip))
 }
+
+// Of the joints that have run out, the one to name holds its bone most upright. In a tie it's the
+// knee, then the hip.
+pub spec fn is_the_one_to_name(lifter: Lifter, pose: Pose, joint: Joint) -> Bool {
+  ankle = has_run_out(lifter, pose, :ankle)
+  knee = has_run_out(lifter, pose, :knee)
+  hip = has_run_out(lifter, pose, :hip)
+  match joint {
+    :knee => knee and (not hip or pose.shin <= pose.back)
+    :hip => hip and (not knee or pose.back < pose.shin) and (not ankle or pose.back <= pose.shin)
+    :ankle => ankle and not knee and (not hip or pose.shin < pose.back)
+  }
+}
