@@ -2,6 +2,8 @@
 //
 // Points are in centimeters from the floor under the middle of the foot. The lifter faces toward
 // positive x, and y is up.
+part proofs/body
+
 import vectors { Vec2, vec2 }
 import ./lifter { Lifter }
 

@@ -1,6 +1,6 @@
 // Lowers a lifter from standing to the last balanced pose, and says what stopped them there.
 import ./balance { balanced_pose, is_balanced }
-import ./body { Pose, skeleton }
+import ./body { Pose, hip_is_up_until_parallel, skeleton }
 import ./joints { Joint, is_parallel_unless_held, is_the_one_to_name, is_within_limits }
 import ./lifter { Lifter }
 
@@ -18,7 +18,12 @@ pub type Squat {
     is_within_limits(@lifter, pose) and is_balanced(@lifter, pose)
   }
   claim every pose in @poses { is_parallel_unless_held(@lifter, pose) }
+  claim every pose in @poses { not is_hip_below_ankle(@lifter, pose) }
   claim every i in 0..@poses.size { @poses[i].thigh == @poses[0].thigh + i }
+
+spec fn is_hip_below_ankle(lifter: Lifter, pose: Pose) -> Bool {
+  skeleton(lifter, pose).hip.y < skeleton(lifter, pose).ankle.y
+}
 
 pub fn Squat.standing(self) -> Pose { @poses[0] }
 pub fn Squat.bottom(self) -> Pose { @poses[@poses.size - 1] }
@@ -34,7 +39,7 @@ pub CannotStand is Shown {
 // Returns the balanced pose with straight knees and the most lean from the ankles.
 fn standing_pose(lifter: Lifter) -> Pose? {
   claim if result is some(pose) { is_within_limits(lifter, pose) and is_balanced(lifter, pose) }
-  claim if result is some(pose) { is_parallel_unless_held(lifter, pose) }
+  claim if result is some(pose) { is_parallel_unless_held(lifter, pose) and pose.thigh <= 0 }
 
   for thigh in -Joint.ankle.range(lifter)..=0 {
     if balanced_pose(lifter, thigh) is some(pose) { return pose }
@@ -67,11 +72,13 @@ pub fn descend(lifter: Lifter) -> Squat {
     next = balanced_pose(lifter, bottom.thigh + 1)
     match result.limit {
       :joint(joint) => next is none and is_the_one_to_name(lifter, bottom, joint)
-      :floor => next is some(pose) and is_on_floor(lifter, pose)
+      :floor => next is some(pose) and is_hip_below_ankle(lifter, pose)
     }
   }
 
   var lowest = standing_pose(lifter) else fail CannotStand { name: lifter.name }
+  proof hip_is_up_until_parallel(lifter, lowest)
+
   var poses: List<Pose> = [lowest]
   while balanced_pose(lifter, lowest.thigh + 1) is some(next) {
     invariant poses.size > 0 and lowest == poses[poses.size - 1]

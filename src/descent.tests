@@ -1,6 +1,6 @@
 import ./body { degree }
 import ./lifter { Degrees }
-import ./samples { Person, average, model_can_balance, model_offset }
+import ./samples { Person, average, model_can_balance, model_hip_height, model_offset }
 
 fn with_ranges(ankle: Degrees, knee: Degrees, hip: Degrees) -> Lifter {
   Lifter { ..average, ankle_deg: ankle, knee_deg: knee, hip_deg: hip }
@@ -59,6 +59,9 @@ test "longer thighs and a shorter torso cost depth" {
 fn expect_sound(squat: Squat) {
   expect Joint.knee.bend(squat.standing()) == 0
   expect squat.poses.all(pose => model_offset(squat.lifter, pose).abs() <= 0.2 + 1e-9)
+
+  height = model_hip_height(squat.lifter, squat.bottom())
+  expect height >= -1e-9
   if squat.limit is :joint(_) {
     expect not model_can_balance(squat.lifter, squat.bottom().thigh + 1)
   }

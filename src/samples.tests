@@ -30,6 +30,12 @@ pub fn model_offset(lifter: Lifter, pose: Pose) -> F64 {
   moment / (body + bar)
 }
 
+// Returns how far the hip is above the ankle, in centimeters.
+pub fn model_hip_height(lifter: Lifter, pose: Pose) -> F64 {
+  lifter.shin_cm * (F64(pose.shin) / 100.0).to_radians().cos()
+    + lifter.thigh_cm * (F64(pose.thigh) / 100.0).to_radians().cos()
+}
+
 // Tries the shin and the back at every whole degree that the limits allow, and at the limits
 // themselves. The weight moves smoothly, so if it can be on each side, it can be balanced.
 pub fn model_can_balance(lifter: Lifter, thigh: Int) -> Bool {
