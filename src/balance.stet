@@ -12,6 +12,9 @@ const tolerance_cm = 0.2
 const flat_back = 90 * degree
 
 pub fn is_balanced(lifter: Lifter, pose: Pose) -> Bool {
+  // The weight is within 2 mm of the middle of the foot.
+  claim result == (-0.2 <= weight_offset(lifter, pose) <= 0.2)
+
   weight_offset(lifter, pose).abs() <= tolerance_cm
 }
 

@@ -2,7 +2,7 @@
 //
 // Points are in centimeters from the floor under the middle of the foot. The lifter faces toward
 // positive x, and y is up.
-part proofs/body
+part proofs/body, proofs/weight
 
 import vectors { Vec2, vec2 }
 import ./lifter { Lifter }
@@ -85,16 +85,54 @@ fn load_above_knee(lifter: Lifter, bones: Skeleton) -> Load {
   load_above_hip(lifter, bones).plus(Part.thighs.load(lifter, bones.knee, bones.hip))
 }
 
-// Returns the combined center of weight, of the body and the bar.
-pub fn center_of_weight(lifter: Lifter, pose: Pose) -> Point {
-  bones = skeleton(lifter, pose)
+fn whole_load(lifter: Lifter, bones: Skeleton) -> Load {
   shins = Part.shins.load(lifter, bones.ankle, bones.knee)
   toe = vec2(lifter.foot_cm / 2.0, 0.0)
-  load_above_knee(lifter, bones).plus(shins).plus(Part.feet.load(lifter, -toe, toe)).center
+  load_above_knee(lifter, bones).plus(shins).plus(Part.feet.load(lifter, -toe, toe))
+}
+
+// Returns the combined center of weight, of the body and the bar.
+pub fn center_of_weight(lifter: Lifter, pose: Pose) -> Point {
+  whole_load(lifter, skeleton(lifter, pose)).center
 }
 
 // Returns how far that center is ahead of the middle of the foot, in centimeters.
-pub fn weight_offset(lifter: Lifter, pose: Pose) -> F64 { center_of_weight(lifter, pose).x }
+pub fn weight_offset(lifter: Lifter, pose: Pose) -> F64 {
+  // It's right to within rounding.
+  claim if is_within_half_turn(pose) {
+    (result - plain_offset(lifter, sway_of(pose))).abs() <= 1e-9
+  } by {
+    offset_is_plain(lifter, pose)
+  }
+
+  center_of_weight(lifter, pose).x
+}
+
+pub spec fn is_within_half_turn(pose: Pose) -> Bool {
+  pose.shin.abs() <= 180 * degree
+    and pose.thigh.abs() <= 180 * degree
+    and pose.back.abs() <= 180 * degree
+}
+
+// How far each bone carries what's above it forward, for each centimeter of its length, and how
+// much of the bar's setback is level.
+spec data Sway { shin: F64, thigh: F64, back: F64, setback: F64 }
+
+spec fn sway_of(pose: Pose) -> Sway {
+  back = leaning(pose.back)
+  Sway { shin: leaning(pose.shin).x, thigh: leaning(-pose.thigh).x, back: back.x, setback: back.y }
+}
+
+// The same offset as one formula, by how much weight each bone carries. It's for claims.
+spec fn plain_offset(lifter: Lifter, sway: Sway) -> F64 {
+  (body, bar) = (lifter.body_kg, lifter.bar_kg)
+  moment = -0.25 * lifter.foot_cm * (0.971 * body + bar)
+    + lifter.shin_cm * sway.shin * ((0.878 + 0.093 * 0.567) * body + bar)
+    + lifter.thigh_cm * sway.thigh * ((0.678 + 0.2 * 0.567) * body + bar)
+    + lifter.torso_cm * sway.back * ((0.497 * 0.5 + 0.1 * 0.8 + 0.081 * 1.3) * body + bar)
+    - lifter.torso_cm * sway.setback * 0.1 * bar
+  moment / (body + bar)
+}
 
 const gravity = 9.80665
 
