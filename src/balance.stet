@@ -1,4 +1,6 @@
 // Solves for the balanced pose at one depth.
+part proofs/balance
+
 import ./body { Angle, Pose, degree, weight_offset }
 import ./joints { Joint, is_parallel_unless_held, is_within_limits }
 import ./lifter { Lifter }
@@ -23,9 +25,15 @@ pub fn is_balanced(lifter: Lifter, pose: Pose) -> Bool {
 fn last_passing(low: Angle, high: Angle, passes: fn(Angle) -> Bool) -> Angle {
   require low <= high
   claim low <= result <= high
+  claim result == low or passes(result)
+  claim result == high or not passes(result + 1)
 
   var best = low, bound = high
   while best < bound {
+    invariant low <= best <= bound <= high
+    invariant best == low or passes(best)
+    invariant bound == high or not passes(bound + 1)
+
     middle = bound - (bound - best) / 2
     if passes(middle) { best = middle } else { bound = middle - 1 }
   }
@@ -42,6 +50,13 @@ fn leaning_pose(lifter: Lifter, thigh: Angle, lean: Angle) -> Pose {
   }
 }
 
+// No pose with the thigh at this angle is both within the limits and balanced.
+pub spec fn cannot_balance(lifter: Lifter, thigh: Angle) -> Bool {
+  every pose: Pose {
+    if pose.thigh == thigh and is_within_limits(lifter, pose) { not is_balanced(lifter, pose) }
+  }
+}
+
 // Returns a balanced pose with the thigh at this angle, or none if the limits leave no such pose.
 pub fn balanced_pose(lifter: Lifter, thigh: Angle) -> Pose? {
   claim if result is some(pose) {
@@ -49,6 +64,7 @@ pub fn balanced_pose(lifter: Lifter, thigh: Angle) -> Pose? {
   }
 
   claim if result is some(pose) { is_parallel_unless_held(lifter, pose) }
+  claim if result is none { cannot_balance(lifter, thigh) }
 
   // Someone who stands straight leans a little from the ankles, so the thigh starts out negative.
   // With any less lean than that, the knee and the hip would bend backward.
@@ -61,5 +77,6 @@ pub fn balanced_pose(lifter: Lifter, thigh: Angle) -> Pose? {
   })
 
   pose = leaning_pose(lifter, thigh, lean)
+  proof search_misses_nothing(lifter, thigh, lean)
   if is_balanced(lifter, pose) { pose } else { none }
 }

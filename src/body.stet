@@ -2,7 +2,7 @@
 //
 // Points are in centimeters from the floor under the middle of the foot. The lifter faces toward
 // positive x, and y is up.
-part proofs/body, proofs/weight
+part proofs/body, proofs/shift, proofs/weight
 
 import vectors { Vec2, vec2 }
 import ./lifter { Lifter }

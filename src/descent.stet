@@ -1,6 +1,6 @@
 // Lowers a lifter from standing to the last balanced pose, and says what stopped them there.
-import ./balance { balanced_pose, is_balanced }
-import ./body { Pose, hip_is_up_until_parallel, skeleton }
+import ./balance { balanced_pose, cannot_balance, is_balanced }
+import ./body { Pose, degree, hip_is_up_until_parallel, skeleton }
 import ./joints { Joint, is_parallel_unless_held, is_the_one_to_name, is_within_limits }
 import ./lifter { Lifter }
 
@@ -40,6 +40,9 @@ pub CannotStand is Shown {
 fn standing_pose(lifter: Lifter) -> Pose? {
   claim if result is some(pose) { is_within_limits(lifter, pose) and is_balanced(lifter, pose) }
   claim if result is some(pose) { is_parallel_unless_held(lifter, pose) and pose.thigh <= 0 }
+  claim if result is none {
+    every thigh in -90 * degree..=0 { cannot_balance(lifter, thigh) }
+  }
 
   for thigh in -Joint.ankle.range(lifter)..=0 {
     if balanced_pose(lifter, thigh) is some(pose) { return pose }
@@ -67,11 +70,20 @@ fn limiting_joint(lifter: Lifter, bottom: Pose) -> Joint {
 
 pub fn descend(lifter: Lifter) -> Squat {
   claim if succeeds { identical(result.lifter, lifter) }
+
+  // Someone is only refused if they can't balance with the thigh upright, or anywhere forward of
+  // that.
+  claim if fails {
+    every thigh in -90 * degree..=0 { cannot_balance(lifter, thigh) }
+  }
+
+  // The descent ends where no pose at all is balanced one step lower, or that step is on the floor.
   claim if succeeds {
     bottom = result.bottom()
     next = balanced_pose(lifter, bottom.thigh + 1)
     match result.limit {
-      :joint(joint) => next is none and is_the_one_to_name(lifter, bottom, joint)
+      :joint(joint) =>
+        cannot_balance(lifter, bottom.thigh + 1) and is_the_one_to_name(lifter, bottom, joint)
       :floor => next is some(pose) and is_hip_below_ankle(lifter, pose)
     }
   }

@@ -1,4 +1,3 @@
-import ./body { degree }
 import ./lifter { Degrees }
 import ./samples { Person, average, model_can_balance, model_hip_height, model_offset }
 

@@ -1,0 +1,50 @@
+// Why a search along one line of poses settles whether any pose at that depth is balanced.
+part of balance
+
+// Every joint leaves room for the least lean that keeps the knee and the hip from bending backward.
+spec fn has_room(lifter: Lifter, thigh: Angle) -> Bool {
+  -thigh <= lifter.ankle_deg.units
+    and thigh <= lifter.knee_deg.units
+    and thigh <= lifter.hip_deg.units
+}
+
+// The search for a lean ends where the weight crosses the middle of the foot, or at either end.
+spec fn is_end_of_search(lifter: Lifter, thigh: Angle, lean: Angle) -> Bool {
+  has_room(lifter, thigh)
+    and max(0, -thigh) <= lean <= flat_back
+    and (lean == max(0, -thigh) or weight_offset(lifter, leaning_pose(lifter, thigh, lean)) <= 0.0)
+    and (lean == flat_back
+      or not (weight_offset(lifter, leaning_pose(lifter, thigh, lean + 1)) <= 0.0))
+}
+
+// A crossing is always balanced, since one step moves the weight so little. So an unbalanced end is
+// too far forward with the least lean, or too far back with the most, and other poses are worse.
+proof fn search_misses_nothing(lifter: Lifter, thigh: Angle, lean: Angle) {
+  require is_end_of_search(lifter, thigh, lean)
+
+  spec found = leaning_pose(lifter, thigh, lean)
+  claim is_balanced(lifter, found) or cannot_balance(lifter, thigh)
+
+  body.lean_moves_weight_forward(lifter, found, found)
+  if lean < flat_back {
+    body.one_step_moves_weight_little(lifter, leaning_pose(lifter, thigh, lean + 1), found)
+  }
+
+  if weight_offset(lifter, found) > 0.2 {
+    prove every pose: Pose {
+      if pose.thigh == thigh and is_within_limits(lifter, pose) {
+        weight_offset(lifter, pose) > 0.2
+      }
+    } by {
+      body.lean_moves_weight_forward(lifter, found, pose)
+    }
+  } else if weight_offset(lifter, found) < -0.2 {
+    prove every pose: Pose {
+      if pose.thigh == thigh and is_within_limits(lifter, pose) {
+        weight_offset(lifter, pose) < -0.2
+      }
+    } by {
+      body.lean_moves_weight_forward(lifter, pose, found)
+    }
+  }
+}
