@@ -2,7 +2,7 @@
 part proofs/balance
 
 import ./body { Angle, Pose, degree, weight_offset }
-import ./joints { Joint, is_parallel_unless_held, is_within_limits }
+import ./joints { Joint, has_run_out, is_parallel_unless_held, is_within_limits }
 import ./lifter { Lifter }
 
 // Keep this above the 0.105 cm that the weight can move when each of the longest bones turns by one
@@ -23,7 +23,7 @@ pub fn is_balanced(lifter: Lifter, pose: Pose) -> Bool {
 // Returns the last number in `low..=high` that passes, or `low` if none does. Those that pass have
 // to come first.
 fn last_passing(low: Angle, high: Angle, passes: fn(Angle) -> Bool) -> Angle {
-  require low <= high
+  require 0 <= low <= high
   claim low <= result <= high
   claim result == low or passes(result)
   claim result == high or not passes(result + 1)
@@ -57,14 +57,34 @@ pub spec fn cannot_balance(lifter: Lifter, thigh: Angle) -> Bool {
   }
 }
 
+spec fn most_lean(lifter: Lifter, thigh: Angle) -> Pose { leaning_pose(lifter, thigh, flat_back) }
+
+// The ways that a depth can have no balanced pose: a joint doesn't bend that far, the weight is
+// ahead even with the least lean, or it's behind even with the most.
+spec fn is_out_of_reach(lifter: Lifter, thigh: Angle) -> Bool {
+  not has_room(lifter, thigh)
+    or weight_offset(lifter, leaning_pose(lifter, thigh, max(0, -thigh))) > 0.2
+    or weight_offset(lifter, most_lean(lifter, thigh)) < -0.2
+}
+
 // Returns a balanced pose with the thigh at this angle, or none if the limits leave no such pose.
 pub fn balanced_pose(lifter: Lifter, thigh: Angle) -> Pose? {
+  require -360 * degree <= thigh <= 360 * degree
+  claim never panics
+  claim terminates
   claim if result is some(pose) {
     pose.thigh == thigh and is_within_limits(lifter, pose) and is_balanced(lifter, pose)
   }
 
   claim if result is some(pose) { is_parallel_unless_held(lifter, pose) }
-  claim if result is none { cannot_balance(lifter, thigh) }
+  claim if result is none {
+    cannot_balance(lifter, thigh) and is_out_of_reach(lifter, thigh)
+  }
+
+  // Lean is only held back from someone who'd be too far forward with all of it.
+  claim if result is some(pose) and pose != most_lean(lifter, thigh) {
+    weight_offset(lifter, most_lean(lifter, thigh)) > 0.0
+  }
 
   // Someone who stands straight leans a little from the ankles, so the thigh starts out negative.
   // With any less lean than that, the knee and the hip would bend backward.

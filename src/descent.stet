@@ -1,7 +1,9 @@
 // Lowers a lifter from standing to the last balanced pose, and says what stopped them there.
-import ./balance { balanced_pose, cannot_balance, is_balanced }
+import ./balance { a_joint_runs_out_first, balanced_pose, cannot_balance, is_balanced }
 import ./body { Pose, degree, hip_is_up_until_parallel, skeleton }
-import ./joints { Joint, is_parallel_unless_held, is_the_one_to_name, is_within_limits }
+import ./joints {
+  Joint, has_run_out, is_parallel_unless_held, is_the_one_to_name, is_within_limits,
+}
 import ./lifter { Lifter }
 
 // Someone with short shins and very free joints sits on the floor before any joint stops them.
@@ -40,6 +42,7 @@ pub CannotStand is Shown {
 fn standing_pose(lifter: Lifter) -> Pose? {
   claim if result is some(pose) { is_within_limits(lifter, pose) and is_balanced(lifter, pose) }
   claim if result is some(pose) { is_parallel_unless_held(lifter, pose) and pose.thigh <= 0 }
+  claim if result is some(pose) { balanced_pose(lifter, pose.thigh) == pose }
   claim if result is none {
     every thigh in -90 * degree..=0 { cannot_balance(lifter, thigh) }
   }
@@ -60,15 +63,17 @@ fn is_on_floor(lifter: Lifter, pose: Pose) -> Bool {
 // lean, since the other only ran out by covering for it. The ankle comes last in a tie, as the
 // others lose room with every step down and it doesn't.
 fn limiting_joint(lifter: Lifter, bottom: Pose) -> Joint {
+  proved require is_within_limits(lifter, bottom) and is_parallel_unless_held(lifter, bottom)
+  proved require any joint: Joint { has_run_out(lifter, bottom, joint) }
   claim is_the_one_to_name(lifter, bottom, result)
 
-  joint = [Joint.knee, :hip, :ankle].min_by(one => one.room(lifter, bottom.thigh))
+  [Joint.knee, :hip, :ankle].min_by(one => one.room(lifter, bottom.thigh))
     else panic("there are three joints")
-  if joint.bend(bottom) != joint.range(lifter) { panic("a joint runs out before balance is lost") }
-  joint
 }
 
 pub fn descend(lifter: Lifter) -> Squat {
+  claim never panics
+  claim terminates
   claim if succeeds { identical(result.lifter, lifter) }
 
   // Someone is only refused if they can't balance with the thigh upright, or anywhere forward of
@@ -94,11 +99,13 @@ pub fn descend(lifter: Lifter) -> Squat {
   var poses: List<Pose> = [lowest]
   while balanced_pose(lifter, lowest.thigh + 1) is some(next) {
     invariant poses.size > 0 and lowest == poses[poses.size - 1]
+    invariant is_within_limits(lifter, lowest) and balanced_pose(lifter, lowest.thigh) == lowest
 
     if is_on_floor(lifter, next) { return Squat { lifter, poses, limit: :floor } }
     poses.push(next)
     lowest = next
   }
 
+  proof a_joint_runs_out_first(lifter, lowest)
   Squat { lifter, poses, limit: :joint(limiting_joint(lifter, lowest)) }
 }

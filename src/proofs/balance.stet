@@ -24,10 +24,17 @@ proof fn search_misses_nothing(lifter: Lifter, thigh: Angle, lean: Angle) {
 
   spec found = leaning_pose(lifter, thigh, lean)
   claim is_balanced(lifter, found) or cannot_balance(lifter, thigh)
+  claim is_balanced(lifter, found) or is_out_of_reach(lifter, thigh)
+  claim lean == flat_back or weight_offset(lifter, most_lean(lifter, thigh)) > 0.0
 
   body.lean_moves_weight_forward(lifter, found, found)
   if lean < flat_back {
     body.one_step_moves_weight_little(lifter, leaning_pose(lifter, thigh, lean + 1), found)
+    body.lean_moves_weight_forward(
+      lifter,
+      leaning_pose(lifter, thigh, lean + 1),
+      most_lean(lifter, thigh),
+    )
   }
 
   if weight_offset(lifter, found) > 0.2 {
@@ -47,4 +54,34 @@ proof fn search_misses_nothing(lifter: Lifter, thigh: Angle, lean: Angle) {
       body.lean_moves_weight_forward(lifter, pose, found)
     }
   }
+}
+
+// At the last depth that has a balanced pose, a joint has run out. Either the next step bends one
+// too far, or it leaves the weight behind even with all the lean there is. One step moves the
+// weight so little that it was then behind already, so that lean was all in use.
+pub proof fn a_joint_runs_out_first(lifter: Lifter, last: Pose) {
+  require is_within_limits(lifter, last)
+  require balanced_pose(lifter, last.thigh) == last, balanced_pose(lifter, last.thigh + 1) is none
+  claim any joint: Joint { has_run_out(lifter, last, joint) }
+
+  spec lower = last.thigh + 1
+  if has_room(lifter, lower) {
+    spec upright = leaning_pose(lifter, lower, max(0, -lower))
+    if lower <= 0 {
+      body.lean_moves_weight_forward(lifter, upright, last)
+    } else {
+      body.sitting_upright_is_behind(lifter, upright)
+    }
+
+    body.one_step_moves_weight_little(
+      lifter,
+      most_lean(lifter, last.thigh),
+      most_lean(lifter, lower),
+    )
+    prove last == most_lean(lifter, last.thigh)
+  }
+
+  prove has_run_out(lifter, last, :ankle)
+    or has_run_out(lifter, last, :knee)
+    or has_run_out(lifter, last, :hip)
 }

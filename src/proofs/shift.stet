@@ -48,6 +48,17 @@ pub proof fn one_step_moves_weight_little(lifter: Lifter, from: Pose, to: Pose) 
   )
 }
 
+// With the shin and the back upright, sitting back leaves the weight behind the middle of the foot.
+pub proof fn sitting_upright_is_behind(lifter: Lifter, pose: Pose) {
+  require pose.shin == 0, pose.back == 0, 0 <= pose.thigh <= half_turn
+  claim weight_offset(lifter, pose) <= 0.0
+
+  leaning_is_well_behaved(0)
+  leaning_is_well_behaved(-pose.thigh)
+  offset_is_near_plain(lifter, pose)
+  plain_offset_is_behind(lifter, sway_of(pose), weight_offset(lifter, pose))
+}
+
 spec fn is_rounded(offset: F64, plain: F64) -> Bool {
   plain.abs() <= 1000.0 and (offset - plain).abs() <= 1e-9
 }
@@ -133,6 +144,14 @@ proof fn plain_offset_is_smooth(lifter: Lifter, from: Sway, to: Sway) {
   require is_beside(from.shin, to.shin), is_beside(from.thigh, to.thigh)
   require is_beside(from.back, to.back), is_beside(from.setback, to.setback)
   claim plain_offset(lifter, from) - plain_offset(lifter, to) <= 0.14
+}
+
+proof fn plain_offset_is_behind(lifter: Lifter, sway: Sway, offset: F64) {
+  require is_bounded(sway), is_rounded(offset, plain_offset(lifter, sway))
+  require sway.shin <= 0.0, sway.thigh <= 0.0, sway.back <= 0.0, sway.setback >= 0.0
+  claim offset <= 0.0
+
+  prove plain_offset(lifter, sway) <= -1.0
 }
 
 proof fn order_survives(less: F64, plain_less: F64, more: F64, plain_more: F64) {
