@@ -9,8 +9,12 @@
   bottom. The one named is the one that holds its bone most upright, and so forced the other to
   cover for it. In a tie it's the knee, then the hip.
 - **What is depth?** It's the thigh's angle, as in "parallel", and not the height of the hip.
+- **What if balance comes back further down?** Past parallel the hip moves forward again, so a lifter
+  with stiff ankles and very free hips may have balanced poses below a stretch that has none. They
+  can't get there without falling, so the descent stops at the top of that stretch.
 - **What if no joint stops the lifter?** The descent also ends when the hip has sunk to the height
-  of the ankle. Then the floor is named, and no joint.
+  of the ankle. Then the floor is named, and no joint. That goes by the pose with parallel shins and
+  back, though more upright shins might keep the hip up a little longer.
 
 ## Rules that must always hold
 

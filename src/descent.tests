@@ -50,6 +50,14 @@ test "a back that has come level leans no further, though the hip has room" {
   expect squat.limit == :joint(:ankle)
 }
 
+// Past parallel the hip comes forward again, so balance can return below a stretch that has none.
+test "a lifter doesn't jump to a balanced pose that they can't get down to" {
+  lifter = Lifter { ..with_ranges(20, 180, 180), shin_cm: 50.0, thigh_cm: 45.0, torso_cm: 40.0 }
+  squat = descend(lifter)
+  expect squat.limit == :joint(:ankle) and squat.bottom().thigh < 90 * degree
+  expect not model_can_balance(lifter, 100 * degree) and model_can_balance(lifter, 120 * degree)
+}
+
 test "longer thighs and a shorter torso cost depth" {
   leggy = descend(Lifter { ..average, thigh_cm: 50.0, torso_cm: 44.0 })
   expect leggy.bottom().thigh < descend(average).bottom().thigh - 10 * degree
