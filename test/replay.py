@@ -8,14 +8,23 @@ from collections import namedtuple
 
 Lifter = namedtuple(
     "Lifter", "name shin_cm thigh_cm torso_cm foot_cm body_kg bar_kg ankle_deg knee_deg hip_deg")
-TEAM = [
-    Lifter("Short thighs", 42, 38, 54, 25, 70, 80, 36, 145, 135),
-    Lifter("Long thighs", 40, 48, 46, 25, 70, 80, 36, 145, 135),
-    Lifter("Stiff knees", 44, 45, 52, 28, 95, 180, 45, 95, 130),
-    Lifter("Flat back", 40, 50, 42, 24, 60, 20, 12, 150, 170),
-    Lifter("Child & <stick>", 28, 29, 36, 19, 25, 0, 50, 165, 160),
-]
+
+# Each lifter, and what stops them.
+TEAM = {
+    Lifter("Short thighs", 42, 38, 54, 25, 70, 80, 36, 145, 135): "hip",
+    Lifter("Long thighs", 40, 48, 46, 25, 70, 80, 36, 145, 135): "ankle",
+    Lifter("Stiff knees", 44, 45, 52, 28, 95, 180, 45, 95, 130): "knee",
+    Lifter("Flat back", 40, 50, 42, 24, 60, 20, 12, 150, 170): "ankle",
+    Lifter("Child & <stick>", 28, 29, 36, 19, 25, 0, 50, 165, 160): "hip",
+    Lifter("Very free joints", 30, 55, 50, 24, 80, 100, 60, 180, 180): "floor",
+    Lifter("Fused ankles", 40, 20.5, 50, 24, 80, 102.5, 0, 89.72, 180): "knee",
+    Lifter("Three-way tie", 40, 44, 50, 24, 80, 100, 35.35, 100, 100): "knee",
+}
 SVG = "{http://www.w3.org/2000/svg}"
+
+
+def with_class(parent, name):
+    return [element for element in parent.iter() if name in element.get("class", "").split()]
 
 
 def blended(animation, time):
@@ -69,6 +78,21 @@ def center(loads):
     return sum(kg * at for kg, at in loads) / sum(kg for kg, _ in loads)
 
 
+def angles(stage, time):
+    """Returns how many degrees the shin leans forward, the thigh backward and the back forward."""
+    ankle, knee, hip, shoulder, _ = joints(stage, time)
+    shin, thigh, back = (math.degrees(math.atan2(bone.real, bone.imag))
+                         for bone in [knee - ankle, hip - knee, shoulder - hip])
+    return shin, -thigh, back
+
+
+def bends(lifter, stage, time):
+    """Returns the name, bend and range of the ankle, the knee and the hip, in degrees."""
+    shin, thigh, back = angles(stage, time)
+    return [("ankle", shin, lifter.ankle_deg), ("knee", shin + thigh, lifter.knee_deg),
+            ("hip", thigh + back, lifter.hip_deg)]
+
+
 def check_pose(lifter, stage, time):
     ankle, knee, hip, shoulder, _ = points = joints(stage, time)
     bones = [knee - ankle, hip - knee, shoulder - hip]
@@ -78,9 +102,7 @@ def check_pose(lifter, stage, time):
     [(_, origin, unit)] = drawn(stage, time, "foot")
     assert (origin, unit, ankle) == (0, lifter.foot_cm, joints(stage, 0)[0]), "the foot moved"
 
-    shin, thigh, back = (math.degrees(math.atan2(bone.real, bone.imag)) for bone in bones)
-    bends = [shin, shin - thigh, back - thigh]
-    for bend, limit in zip(bends, [lifter.ankle_deg, lifter.knee_deg, lifter.hip_deg]):
+    for _, bend, limit in bends(lifter, stage, time):
         assert -1e-9 <= bend <= limit + 1e-9, "a joint is past its limit"
 
     assert abs(center(weights(lifter, *points)).real) <= 0.21, "the lifter is off balance"
@@ -137,6 +159,34 @@ def check_gauges(root, stages, frame_count, bottom_frame):
                 assert abs(share - abs(both[which]) / peak) < 0.002, "a gauge is off the scale"
 
 
+def check_words(lifter, panel, stage, bottom_frame):
+    name, lengths, loads, verdict, stop = (text.text for text in panel.findall(SVG + "text"))
+    assert name == lifter.name
+    assert lengths == (f"shin {lifter.shin_cm} · thigh {lifter.thigh_cm} · "
+                       f"torso {lifter.torso_cm} · foot {lifter.foot_cm} cm")
+    assert loads == f"body {lifter.body_kg} kg · bar {lifter.bar_kg} kg"
+    limit = TEAM[lifter]
+    assert verdict == f"limited {'only by' if limit == 'floor' else 'by'} the {limit}"
+
+    _, thigh, back = angles(stage, bottom_frame)
+    below = round(thigh - 90)
+    depth = "at" if below == 0 else f"{below}° below" if below > 0 else f"{-below}° above"
+    assert stop == f"stops {depth} parallel, back leans {round(back)}°", stop
+
+
+def check_row(root, panels):
+    """Checks that the panels run from left to right, all on the page, and don't overlap."""
+    edges = [0]
+    for panel in panels:
+        [card] = with_class(panel, "card")
+        _, origin, _ = next(place(panel, 0))
+        assert origin.imag == 0
+        left = origin.real + float(card.get("x"))
+        edges += [left, left + float(card.get("width"))]
+    edges.append(float(root.get("viewBox").split()[2]))
+    assert edges == sorted(edges), "the panels aren't side by side"
+
+
 def bottom_frames(stage, frame_count):
     hips = [joints(stage, frame)[2].imag for frame in range(frame_count)]
     return [frame for frame, height in enumerate(hips) if height == min(hips)]
@@ -144,7 +194,7 @@ def bottom_frames(stage, frame_count):
 
 def main():
     with open("team.csv", "w") as file:
-        file.writelines(",".join(map(str, row)) + "\n" for row in [Lifter._fields] + TEAM)
+        file.writelines(",".join(map(str, row)) + "\n" for row in [Lifter._fields, *TEAM])
     subprocess.run([os.environ["PROGRAM"], "team.csv"], check=True, stdout=subprocess.DEVNULL)
     root = xml.parse("squat.svg").getroot()
 
@@ -154,9 +204,14 @@ def main():
     stages = root.findall(".//*[@class='stage']")
     assert len(stages) == len(TEAM) and len({stage.get("transform") for stage in stages}) == 1
 
+    panels = with_class(root, "lifter")
+    check_row(root, panels)
+
     bottom = bottom_frames(stages[0], frame_count)
-    for lifter, stage in zip(TEAM, stages):
+    for lifter, panel in zip(TEAM, panels, strict=True):
         print(lifter.name)
+        [stage] = with_class(panel, "stage")
+        check_words(lifter, panel, stage, bottom[0])
         assert bottom_frames(stage, frame_count) == bottom, "the lifters are out of step"
         for half_frames in range(2 * frame_count - 1):
             check_pose(lifter, stage, half_frames / 2)
