@@ -2,9 +2,11 @@
 """Plays the saved SVG as a viewer would, and measures what's drawn, at frames and between them."""
 import math
 import os
+import re
 import subprocess
 import xml.etree.ElementTree as xml
 from collections import namedtuple
+from functools import cache
 
 Lifter = namedtuple(
     "Lifter", "name shin_cm thigh_cm torso_cm foot_cm body_kg bar_kg ankle_deg knee_deg hip_deg")
@@ -25,6 +27,38 @@ SVG = "{http://www.w3.org/2000/svg}"
 
 def with_class(parent, name):
     return [element for element in parent.iter() if name in element.get("class", "").split()]
+
+
+def styles(root):
+    """Returns each element's style, with what it inherits. Selectors may have tags and classes."""
+    rules = [(selector.split(), dict(pair.strip().split(": ") for pair in block.split(";")))
+             for selectors, block in re.findall(r"(.+)\{(.+)\}", root.find(SVG + "style").text)
+             for selector in selectors.split(",")]
+    rules.sort(key=lambda rule: (sum(part.count(".") for part in rule[0]),
+                                 sum(part[0] != "." for part in rule[0])))
+
+    def matches(element, part):
+        tag, *names = part.split(".")
+        has_classes = set(names) <= set(element.get("class", "").split())
+        return has_classes and (not tag or element.tag == SVG + tag)
+
+    def cascade(element, ancestors, inherited):
+        style = dict(inherited)
+        for (*outer, last), settings in rules:
+            if matches(element, last) and all(
+                    any(matches(ancestor, part) for ancestor in ancestors) for part in outer):
+                style.update(settings)
+        yield element, {key: style["color"] if value == "currentColor" else value
+                        for key, value in style.items()}
+        for child in element:
+            yield from cascade(child, ancestors + [element], style)
+
+    return dict(cascade(root, [], {}))
+
+
+def is_red(color):
+    red, green, blue = bytes.fromhex(color.removeprefix("#"))
+    return red > 3 * max(green, blue)
 
 
 def blended(animation, time):
@@ -57,6 +91,7 @@ def drawn(stage, time, name):
             if name in placed[0].get("class", "").split()]
 
 
+@cache
 def joints(stage, time):
     """Returns the ankle, knee, hip, shoulder and bar, after checking that the bones meet."""
     bones = [(origin, origin + unit * 1j * float(line.get("y2")))
@@ -127,6 +162,40 @@ def check_marks(lifter, stage, frame, bottom_frame):
     assert abs(shown - sum(abs(b - a) for a, b in zip(passed, passed[1:]))) < 0.1
 
 
+def check_rings(lifter, stage, frame, style):
+    """Checks that a joint is ringed just while it's at its limit, and boldly if it's to blame."""
+    rings = drawn(stage, frame, "ring")
+    for (ring, origin, _), joint, (name, bend, limit) in zip(
+            rings, joints(stage, frame)[:3], bends(lifter, stage, frame), strict=True):
+        assert origin == joint, "a ring is off its joint"
+        is_at_limit = abs(bend - limit) < 1e-9
+        assert animated(ring, "opacity", frame) == int(is_at_limit), "the wrong joint is ringed"
+        assert is_red(style[ring]["stroke"])
+        is_bold = float(style[ring]["stroke-width"]) > 2
+        assert is_bold == (name == TEAM[lifter]), "the wrong ring is bold"
+
+
+def gauge_for(panel, label):
+    """Returns the label, reading, track and fill of a gauge."""
+    [gauge] = [gauge for gauge in with_class(panel, "gauge") if gauge[0].text == label]
+    return gauge
+
+
+def check_bend_gauges(lifter, panel, played, bottom_frame, style):
+    """`played` has the lifter's bends at each frame."""
+    for frames in zip(*played):
+        name, bottom_bend, limit = frames[bottom_frame]
+        label, reading, track, fill = gauge_for(panel, f"{name} bend")
+        shown = re.fullmatch(r"(\S+)° of (\S+)°", reading.text).groups()
+        for number, measured in zip(shown, [bottom_bend, limit]):
+            assert abs(float(number) - measured) < 0.05 + 1e-9, reading.text
+        for part in label, reading, fill:
+            assert is_red(style[part]["fill"]) == (name == TEAM[lifter]), "the wrong gauge is red"
+        for frame, (_, bend, _) in enumerate(frames):
+            share = animated(fill, "width", frame) / float(track.get("width"))
+            assert abs(share - (bend / limit if limit else 1)) < 1e-4, "a bend gauge is astray"
+
+
 def check_levers(lifter, stage, frame):
     points = joints(stage, frame)
     loads = weights(lifter, *points)
@@ -144,7 +213,7 @@ def torques(lifter, stage, frame):
             sum(kg * 9.80665 * (points[1] - at).real / 100 for kg, at in loads[:5]))
 
 
-def check_gauges(root, stages, frame_count, bottom_frame):
+def check_lever_gauges(root, stages, frame_count, bottom_frame):
     played = [[torques(lifter, stage, frame) for frame in range(frame_count)]
               for lifter, stage in zip(TEAM, stages)]
     peak = max(abs(torque) for frames in played for both in frames for torque in both)
@@ -207,6 +276,7 @@ def main():
     panels = with_class(root, "lifter")
     check_row(root, panels)
 
+    style = styles(root)
     bottom = bottom_frames(stages[0], frame_count)
     for lifter, panel in zip(TEAM, panels, strict=True):
         print(lifter.name)
@@ -218,7 +288,10 @@ def main():
         for frame in range(frame_count):
             check_marks(lifter, stage, frame, bottom[0])
             check_levers(lifter, stage, frame)
-    check_gauges(root, stages, frame_count, bottom[0])
+            check_rings(lifter, stage, frame, style)
+        played = [bends(lifter, stage, frame) for frame in range(frame_count)]
+        check_bend_gauges(lifter, panel, played, bottom[0], style)
+    check_lever_gauges(root, stages, frame_count, bottom[0])
 
 
 main()
