@@ -203,6 +203,20 @@ def check_levers(lifter, stage, frame):
         [(line, origin, _)] = drawn(stage, frame, name + "-arm")
         assert abs(origin - joint) < 0.03, "a lever is off its joint"
         assert abs(origin.real + animated(line, "x2", frame) - center(above).real) < 0.03
+        [mark] = with_class(stage, name)
+        [arrow] = [at for element, at, _ in place(mark, frame) if element.tag == SVG + "path"]
+        assert abs(arrow - complex(center(above).real, joint.imag)) < 0.03, "an arrow is astray"
+
+
+def check_lever_readings(lifter, panel, stage, bottom_frame, style):
+    _, knee, hip, _, _ = points = joints(stage, bottom_frame)
+    loads = weights(lifter, *points)
+    for name, arm in [("hip", center(loads[:4]) - hip), ("knee", knee - center(loads[:5]))]:
+        _, reading, _, fill = gauge_for(panel, f"{name} leverage")
+        [shown] = re.fullmatch(r"(\S+) cm, \S+ N·m", reading.text).groups()
+        assert int(shown) == round(arm.real), reading.text
+        [line] = with_class(stage, name + "-arm")
+        assert style[fill]["fill"] == style[line]["stroke"], "a gauge hasn't its lever's color"
 
 
 def torques(lifter, stage, frame):
@@ -291,6 +305,7 @@ def main():
             check_rings(lifter, stage, frame, style)
         played = [bends(lifter, stage, frame) for frame in range(frame_count)]
         check_bend_gauges(lifter, panel, played, bottom[0], style)
+        check_lever_readings(lifter, panel, stage, bottom[0], style)
     check_lever_gauges(root, stages, frame_count, bottom[0])
 
 
