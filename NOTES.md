@@ -36,7 +36,7 @@
   behind the shoulder.
 - A lifter who can't balance even when standing is refused by name, and nothing is saved.
 - Lifters are drawn in one row, in the file's order, with one scale for lengths and one for torques.
-- The animation loops every 6.48 seconds. A viewer that can't animate shows the bottom.
+- The animation loops every 6 seconds. A viewer that can't animate shows the bottom.
 - The numbers in the picture and the report are those at the bottom, which needn't be the peak.
 - A name wider than 22 characters is cut short in the picture.
 - An existing output file is replaced, unless it's the file of lifters.

@@ -270,6 +270,18 @@ def check_row(root, panels):
     assert edges == sorted(edges), "the panels aren't side by side"
 
 
+def check_still(root, bottom_frame):
+    """Checks that a viewer which ignores the animations shows each element as at the bottom."""
+    for element in root.iter():
+        for animation in element.findall("*[@values]"):
+            attribute = animation.get("attributeName")
+            value = animation.get("values").split(";")[bottom_frame]
+            if attribute == "transform":
+                value = f"{animation.get('type')}({value})"
+            default = "0" if attribute == "stroke-dashoffset" else None
+            assert element.get(attribute, default) == value, f"the still has the wrong {attribute}"
+
+
 def bottom_frames(stage, frame_count):
     hips = [joints(stage, frame)[2].imag for frame in range(frame_count)]
     return [frame for frame, height in enumerate(hips) if height == min(hips)]
@@ -282,8 +294,10 @@ def main():
     root = xml.parse("squat.svg").getroot()
 
     # Everything runs on one clock, and is drawn to one scale.
-    [(_, frame_count)] = {(node.get("dur"), node.get("values").count(";") + 1)
-                          for node in root.iter() if node.get("values")}
+    [(duration, repeats, frame_count)] = {
+        (node.get("dur"), node.get("repeatCount"), node.get("values").count(";") + 1)
+        for node in root.iter() if node.get("values")}
+    assert (duration, repeats) == ("6s", "indefinite")
     stages = root.findall(".//*[@class='stage']")
     assert len(stages) == len(TEAM) and len({stage.get("transform") for stage in stages}) == 1
 
@@ -307,6 +321,7 @@ def main():
         check_bend_gauges(lifter, panel, played, bottom[0], style)
         check_lever_readings(lifter, panel, stage, bottom[0], style)
     check_lever_gauges(root, stages, frame_count, bottom[0])
+    check_still(root, bottom[0])
 
 
 main()
