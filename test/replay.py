@@ -10,6 +10,7 @@ from functools import cache
 
 Lifter = namedtuple(
     "Lifter", "name shin_cm thigh_cm torso_cm foot_cm body_kg bar_kg ankle_deg knee_deg hip_deg")
+STUCK = Lifter("Can't go down", 40, 44, 50, 24, 80, 100, 0, 0, 135)
 
 # Each lifter, and what stops them.
 TEAM = {
@@ -21,6 +22,7 @@ TEAM = {
     Lifter("Very free joints", 30, 55, 50, 24, 80, 100, 60, 180, 180): "floor",
     Lifter("Fused ankles", 40, 20.5, 50, 24, 80, 102.5, 0, 89.72, 180): "knee",
     Lifter("Three-way tie", 40, 44, 50, 24, 80, 100, 35.35, 100, 100): "knee",
+    STUCK: "knee",
 }
 SVG = "{http://www.w3.org/2000/svg}"
 
@@ -257,6 +259,29 @@ def check_words(lifter, panel, stage, bottom_frame):
     assert stop == f"stops {depth} parallel, back leans {round(back)}°", stop
 
 
+def check_staging(panel, stage, frame_count):
+    """Checks how the centimeters that are measured above become the body that's seen."""
+    floor_y, x_scale, y_scale = map(float, re.fullmatch(
+        r"translate\(0 (\S+)\) scale\((\S+) (\S+)\)", stage.get("transform")).groups())
+    assert x_scale == -y_scale > 0, "a bone would change its length as it turns"
+    [floor], [card] = with_class(panel, "floor"), with_class(panel, "card")
+    [line_y] = re.fullmatch(r"M\S+ (\S+)H\S+", floor.get("d")).groups()
+    assert abs(float(line_y) - floor_y) <= 1, "the heels are off the floor"
+
+    heading_y = float(panel.findall(SVG + "text[@class='note']")[-1].get("y"))
+    for frame in range(frame_count):
+        flesh = drawn(stage, frame, "flesh")
+        for limb, bone in zip(flesh[:3], drawn(stage, frame, "bone"), strict=True):
+            assert limb[1:] == bone[1:], "a limb left its bone"
+        for shape, origin, unit in (placed for child in stage for placed in place(child, frame)):
+            if shape.tag == SVG + "circle":
+                middle = complex(float(shape.get("cx", 0)), float(shape.get("cy", 0)))
+                at = (origin + unit * middle) * x_scale
+                radius = abs(unit) * float(shape.get("r")) * x_scale
+                assert abs(at.real) + radius < float(card.get("width")) / 2, "it's off the panel"
+                assert floor_y - at.imag - radius > heading_y, "the figure covers the heading"
+
+
 def check_row(root, panels):
     """Checks that the panels run from left to right, all on the page, and don't overlap."""
     edges = [0]
@@ -310,7 +335,9 @@ def main():
         print(lifter.name)
         [stage] = with_class(panel, "stage")
         check_words(lifter, panel, stage, bottom[0])
-        assert bottom_frames(stage, frame_count) == bottom, "the lifters are out of step"
+        check_staging(panel, stage, frame_count)
+        expected = list(range(frame_count)) if lifter == STUCK else bottom
+        assert bottom_frames(stage, frame_count) == expected, "the lifters are out of step"
         for half_frames in range(2 * frame_count - 1):
             check_pose(lifter, stage, half_frames / 2)
         for frame in range(frame_count):
