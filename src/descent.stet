@@ -15,7 +15,7 @@ pub type Squat {
   pub readonly poses: List<Pose>,
   pub readonly limit: Limit,
 }
-  claim @poses.size > 0
+  claim @poses.size > 0 and @poses[0].thigh <= 0
   claim every pose in @poses {
     is_within_limits(@lifter, pose) and is_balanced(@lifter, pose)
   }
