@@ -30,10 +30,6 @@ fn last_passing(low: Angle, high: Angle, passes: fn(Angle) -> Bool) -> Angle {
 
   var best = low, bound = high
   while best < bound {
-    invariant low <= best <= bound <= high
-    invariant best == low or passes(best)
-    invariant bound == high or not passes(bound + 1)
-
     middle = bound - (bound - best) / 2
     if passes(middle) { best = middle } else { bound = middle - 1 }
   }

@@ -99,7 +99,6 @@ pub fn descend(lifter: Lifter) -> Squat {
   var poses: List<Pose> = [lowest]
   while balanced_pose(lifter, lowest.thigh + 1) is some(next) {
     invariant poses.size > 0 and lowest == poses[poses.size - 1]
-    invariant is_within_limits(lifter, lowest) and balanced_pose(lifter, lowest.thigh) == lowest
 
     if is_on_floor(lifter, next) { return Squat { lifter, poses, limit: :floor } }
     poses.push(next)

@@ -118,6 +118,8 @@ proof fn bone_turns_little(from: Angle, to: Angle) {
   spec low = min(from, to)
   leaning_is_well_behaved(from)
   leaning_is_well_behaved(to)
+
+  // Each step was only tried upward, and a bone may turn either way.
   if from != to {
     beside_either_way(leaning(low).x, leaning(low + 1).x)
     beside_either_way(leaning(low).y, leaning(low + 1).y)
@@ -151,6 +153,7 @@ proof fn plain_offset_is_behind(lifter: Lifter, sway: Sway, offset: F64) {
   require sway.shin <= 0.0, sway.thigh <= 0.0, sway.back <= 0.0, sway.setback >= 0.0
   claim offset <= 0.0
 
+  // Even on the shortest foot, the ankle is further back than that.
   prove plain_offset(lifter, sway) <= -1.0
 }
 
