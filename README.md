@@ -52,19 +52,39 @@ Angles may have up to two decimals.
 
 ## How sure it is
 
-**Proved,** of the poses that are handed to the drawing:
-- In every frame, no joint is past its limit or bent backward.
+**Proved,** for every lifter that the table allows, of the poses that are handed to the drawing:
+- In every frame, the center of weight is within 2 mm of the middle of the foot. That distance is
+  added up part by part, and equals a separate formula to within rounding.
+- No joint is past its limit or bent backward, the back is between upright and level, and the hip
+  isn't below the ankle.
+- The shins and the back are parallel, unless a joint that has run out holds the more upright one.
+- The descent starts with the thigh upright or forward of that, skips no depth, and ends without a
+  panic. A lifter is refused only if they have no balanced pose to start from.
+- If a joint is named, no pose at all within the limits is balanced 0.01° lower. That joint is exactly
+  at its limit, and of those that are, it's the one that NOTES.md picks.
+- If the floor is named, the solver's pose 0.01° lower has the hip below the ankle.
 - Everyone reaches the bottom on the same frame and leaves it on the same frame, apart from someone
   who can't go down at all.
-- The descent skips no depth, and stops only when the solver finds no pose 0.01° lower, or that pose
-  is on the floor. That the solver misses no pose is only tested, against a grid search of poses.
 
-**Checked on every run:**
-- Each pose has its center of weight within 2 mm of the middle of the foot. Working out that center
-  is only tested, against a separate model.
-- The joint that's named is exactly at its limit.
+**Where the proofs stop:**
+- A pose's angles are whole hundredths of a degree. Nothing is proved of what a viewer blends between
+  frames.
+- They look one step below the bottom. Balance may come back further down, and at the floor another
+  pose might keep the hip up (see NOTES.md).
+- They share the code's way of turning an angle into a direction, and of working out a joint's height.
+  Both are only tested. What they need of the sine and the cosine, the compiler checks at every angle.
+- The shares of body weight are taken as given.
 
-**Only tested:** that loosening the named joint gives more depth, the leverage, reading the file, and
-all of the drawing. test/replay.py plays the saved SVG and measures it, to see that bones keep their
-length, heels stay down, the figures stay balanced and in step, and the marks and leverage gauges
-match them.
+**Checked on every run:** that each number in the file is in its allowed range.
+
+**Only tested:** that a lifter starts with straight knees and goes steadily down and up, that loosening
+the named joint gives more depth, the leverage, reading the file, the printed report, and all of the
+drawing. test/replay.py plays the saved SVG of nine lifters, with its own small viewer and no browser.
+It measures the figures, to see that:
+- bones keep their length, heels stay on the floor, and the figures stay balanced, in step and in
+  their panels
+- the marks, the rings and all the gauges match the figure in every frame, and only the limiting joint
+  has a bold ring and a red gauge
+- each panel has its own lifter's name, sizes and verdict, and its figure's depth, lean, bends and
+  leverage
+- a viewer that can't animate shows the bottom.
