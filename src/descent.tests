@@ -43,6 +43,13 @@ test "the floor stops a lifter whose joints don't" {
   expect 0.0 <= bones.hip.y - bones.ankle.y < 0.05
 }
 
+test "freer knees cost no depth, though the hip then comes down to the floor" {
+  stiffer = Lifter { ..with_ranges(52, 155, 160), shin_cm: 30.0, thigh_cm: 48.0, torso_cm: 60.0 }
+  (before, after) = (descend(stiffer), descend(Lifter { ..stiffer, knee_deg: 160 }))
+  expect before.limit == :joint(:knee) and after.limit == :floor
+  expect after.bottom().thigh > before.bottom().thigh
+}
+
 test "a back that has come level leans no further, though the hip has room" {
   squat = descend(Lifter { ..with_ranges(5, 180, 180), thigh_cm: 55.0, torso_cm: 40.0 })
   bottom = squat.bottom()
