@@ -1,6 +1,6 @@
 // Lowers a lifter from standing to the last balanced pose, and says what stopped them there.
 import ./balance { a_joint_runs_out_first, balanced_pose, cannot_balance, is_balanced }
-import ./body { Pose, degree, hip_is_up_until_parallel, skeleton }
+import ./body { Angle, Pose, degree, hip_is_up_until_parallel, skeleton }
 import ./joints {
   Joint, has_run_out, is_parallel_unless_held, is_the_one_to_name, is_within_limits,
 }
@@ -25,6 +25,15 @@ pub type Squat {
 
 spec fn is_hip_below_ankle(lifter: Lifter, pose: Pose) -> Bool {
   skeleton(lifter, pose).hip.y < skeleton(lifter, pose).ankle.y
+}
+
+// No pose with the thigh at this angle is within the limits, off the floor and balanced.
+spec fn is_too_deep(lifter: Lifter, thigh: Angle) -> Bool {
+  every pose: Pose {
+    if pose.thigh == thigh and is_within_limits(lifter, pose) and is_balanced(lifter, pose) {
+      is_hip_below_ankle(lifter, pose)
+    }
+  }
 }
 
 pub fn Squat.standing(self) -> Pose { @poses[0] }
@@ -81,6 +90,9 @@ pub fn descend(lifter: Lifter) -> Squat {
   claim if fails {
     every thigh in -90 * degree..=0 { cannot_balance(lifter, thigh) }
   }
+
+  // Whatever is blamed, nobody is stopped while they could still go a step lower.
+  claim if succeeds { is_too_deep(lifter, result.bottom().thigh + 1) }
 
   // The descent ends where no pose at all is balanced one step lower, or that step is on the floor.
   claim if succeeds {

@@ -114,6 +114,19 @@ test "loosening the joint that's named lets a person go deeper" (person: Person)
   expect descend(looser).bottom().thigh > thigh
 }
 
+// A Person's own joints seldom let them down to the floor.
+test "a stiffer joint never gives a very supple person more depth" (person: Person) {
+  supple = Lifter { ..person.lifter(), ankle_deg: 90, knee_deg: 180, hip_deg: 180 }
+  bottom = descend(supple).bottom()
+
+  // Each joint in turn is held to a little less than it would bend.
+  [ankle, knee, hip] = Joint.all.map(joint => Degrees.units(max(joint.bend(bottom) - degree, 0)))
+    else panic("there are three joints")
+  expect descend(Lifter { ..supple, ankle_deg: ankle }).bottom().thigh <= bottom.thigh
+  expect descend(Lifter { ..supple, knee_deg: knee }).bottom().thigh <= bottom.thigh
+  expect descend(Lifter { ..supple, hip_deg: hip }).bottom().thigh <= bottom.thigh
+}
+
 // The solver's steps are coarsest with the longest bones, so these are the hardest to balance.
 test "every corner of the allowed sizes is solved" {
   set_time_limit(120s)
