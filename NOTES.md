@@ -12,16 +12,19 @@
 - **What if balance comes back further down?** Past parallel the hip moves forward again, so a lifter
   with stiff ankles and very free hips may have balanced poses below a stretch that has none. They
   can't get there without falling, so the descent stops at the top of that stretch.
-- **What if no joint stops the lifter?** The descent also ends when the hip has sunk to the height
-  of the ankle. Then the floor is named, and no joint. That goes by the pose with parallel shins and
-  back, though more upright shins might keep the hip up a little longer.
+- **What about the floor?** The hip never sinks below the height of the ankle. A lifter who gets that
+  low takes the steepest thigh that's still balanced, which means more upright shins and usually all
+  of the hip's bend. The floor is then named, and no joint. The knee stops at its last bend on the way
+  down, so that the hip lands on the bottom frame. Stopping at the first touch would look more
+  relaxed, but freer joints could then give less depth.
 
 ## Rules that must always hold
 
 1. My bones keep their length, and my heels stay down.
 2. In every pose, my weight and the bar's together are over the middle of my foot.
 3. No joint of mine bends further than my coach said it can, or bends backward.
-4. I go down until there's no balanced pose left within my limits, and don't stop sooner.
+4. I go down until there's no balanced pose left within my limits and above the floor, and don't stop
+   sooner.
 5. The joint that's blamed for my depth has really run out.
 6. Everyone I'm compared with reaches the bottom on the same frame as I do.
 7. The leverage shown at my hip and knee is that of the pose that's drawn.

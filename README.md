@@ -58,19 +58,21 @@ Angles may have up to two decimals.
 - No joint is past its limit or bent backward, the back is between upright and level, and the hip
   isn't below the ankle.
 - The shins and the back are parallel, unless a joint that has run out holds the more upright one.
+  The exception is a lifter who ends on the floor, whose shins may be more upright than the back.
 - The descent starts with the thigh upright or forward of that, skips no depth, and ends without a
   panic. A lifter is refused only if they have no balanced pose to start from.
+- Whatever is named, no pose that's within the limits and above the floor is balanced 0.01° lower.
 - If a joint is named, no pose at all within the limits is balanced 0.01° lower. That joint is exactly
   at its limit, and of those that are, it's the one that NOTES.md picks.
-- If the floor is named, the solver's pose 0.01° lower has the hip below the ankle.
+- If the floor is named, the joints alone would have let the hip sink below the ankle, at most 0.01°
+  below the bottom.
 - Everyone reaches the bottom on the same frame and leaves it on the same frame, apart from someone
   who can't go down at all.
 
 **Where the proofs stop:**
 - A pose's angles are whole hundredths of a degree. Nothing is proved of what a viewer blends between
   frames.
-- They look one step below the bottom. Balance may come back further down, and at the floor another
-  pose might keep the hip up (see NOTES.md).
+- They look one step below the bottom. Balance may come back further down (see NOTES.md).
 - They share the code's way of turning an angle into a direction, and of working out a joint's height.
   Both are only tested. What they need of the sine and the cosine, the compiler checks at every angle.
 - The shares of body weight are taken as given.
@@ -78,8 +80,9 @@ Angles may have up to two decimals.
 **Checked on every run:** that each number in the file is in its allowed range.
 
 **Only tested:** that a lifter starts with straight knees and goes steadily down and up, that loosening
-the named joint gives more depth, the leverage, reading the file, the printed report, and all of the
-drawing. test/replay.py plays the saved SVG of nine lifters, with its own small viewer and no browser.
+the named joint gives more depth, that a hip which ends on the floor lands there at the bottom and no
+sooner, the leverage, reading the file, the printed report, and all of the drawing.
+test/replay.py plays the saved SVG of nine lifters, with its own small viewer and no browser.
 It measures the figures, to see that:
 - bones keep their length, heels stay on the floor, and the figures stay balanced, in step and in
   their panels

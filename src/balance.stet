@@ -22,7 +22,7 @@ pub fn is_balanced(lifter: Lifter, pose: Pose) -> Bool {
 
 // Returns the last number in `low..=high` that passes, or `low` if none does. Those that pass have
 // to come first.
-fn last_passing(low: Angle, high: Angle, passes: fn(Angle) -> Bool) -> Angle {
+pub fn last_passing(low: Angle, high: Angle, passes: fn(Angle) -> Bool) -> Angle {
   require 0 <= low <= high
   claim low <= result <= high
   claim result == low or passes(result)

@@ -1,6 +1,10 @@
 // Lowers a lifter from standing to the last balanced pose, and says what stopped them there.
 import ./balance { a_joint_runs_out_first, balanced_pose, cannot_balance, is_balanced }
-import ./body { Angle, Pose, degree, hip_is_up_until_parallel, skeleton }
+import ./body { Pose, degree, hip_is_up_until_parallel }
+import ./floor {
+  is_fit_for_floor, is_hip_below_ankle, is_through_floor, is_too_deep, landing_last,
+  pose_above_floor,
+}
 import ./joints {
   Joint, has_run_out, is_parallel_unless_held, is_the_one_to_name, is_within_limits,
 }
@@ -19,22 +23,11 @@ pub type Squat {
   claim every pose in @poses {
     is_within_limits(@lifter, pose) and is_balanced(@lifter, pose)
   }
-  claim every pose in @poses { is_parallel_unless_held(@lifter, pose) }
+  claim every pose in @poses {
+    is_parallel_unless_held(@lifter, pose) or (@limit is :floor and pose.shin < pose.back)
+  }
   claim every pose in @poses { not is_hip_below_ankle(@lifter, pose) }
   claim every i in 0..@poses.size { @poses[i].thigh == @poses[0].thigh + i }
-
-spec fn is_hip_below_ankle(lifter: Lifter, pose: Pose) -> Bool {
-  skeleton(lifter, pose).hip.y < skeleton(lifter, pose).ankle.y
-}
-
-// No pose with the thigh at this angle is within the limits, off the floor and balanced.
-spec fn is_too_deep(lifter: Lifter, thigh: Angle) -> Bool {
-  every pose: Pose {
-    if pose.thigh == thigh and is_within_limits(lifter, pose) and is_balanced(lifter, pose) {
-      is_hip_below_ankle(lifter, pose)
-    }
-  }
-}
 
 pub fn Squat.standing(self) -> Pose { @poses[0] }
 pub fn Squat.bottom(self) -> Pose { @poses[@poses.size - 1] }
@@ -63,11 +56,6 @@ fn standing_pose(lifter: Lifter) -> Pose? {
   none
 }
 
-fn is_on_floor(lifter: Lifter, pose: Pose) -> Bool {
-  bones = skeleton(lifter, pose)
-  bones.hip.y < bones.ankle.y
-}
-
 // Two joints have usually run out at the bottom. The one to blame leaves its bone the least room to
 // lean, since the other only ran out by covering for it. The ankle comes last in a tie, as the
 // others lose room with every step down and it doesn't.
@@ -78,6 +66,28 @@ fn limiting_joint(lifter: Lifter, bottom: Pose) -> Joint {
 
   [Joint.knee, :hip, :ankle].min_by(one => one.room(lifter, bottom.thigh))
     else panic("there are three joints")
+}
+
+// Finishes a descent that has met the floor, as more upright shins can take the thigh further.
+fn sit_on_floor(lifter: Lifter, take poses: List<Pose>) -> Squat {
+  proved require poses.size > 0 and poses[0].thigh <= 0
+  proved require every pose in poses { is_fit_for_floor(lifter, pose) }
+  proved require every i in 0..poses.size { poses[i].thigh == poses[0].thigh + i }
+  claim never panics
+  claim terminates
+  claim identical(result.lifter, lifter) and result.limit is :floor
+  claim result.bottom().thigh >= (old poses)[(old poses).size - 1].thigh
+  claim is_too_deep(lifter, result.bottom().thigh + 1)
+
+  var lowest = poses[poses.size - 1]
+  while pose_above_floor(lifter, lowest.thigh + 1) is some(next) {
+    invariant poses.size > 0 and lowest == poses[poses.size - 1]
+
+    poses.push(next)
+    lowest = next
+  }
+
+  Squat { lifter, poses: poses.map(pose => landing_last(lifter, pose, lowest)), limit: :floor }
 }
 
 pub fn descend(lifter: Lifter) -> Squat {
@@ -94,14 +104,16 @@ pub fn descend(lifter: Lifter) -> Squat {
   // Whatever is blamed, nobody is stopped while they could still go a step lower.
   claim if succeeds { is_too_deep(lifter, result.bottom().thigh + 1) }
 
-  // The descent ends where no pose at all is balanced one step lower, or that step is on the floor.
+  // A joint is only blamed if that would be so with no floor. The floor is only blamed if the hip
+  // would otherwise have gone through it.
   claim if succeeds {
     bottom = result.bottom()
-    next = balanced_pose(lifter, bottom.thigh + 1)
     match result.limit {
       :joint(joint) =>
         cannot_balance(lifter, bottom.thigh + 1) and is_the_one_to_name(lifter, bottom, joint)
-      :floor => next is some(pose) and is_hip_below_ankle(lifter, pose)
+      :floor => any thigh in 0..=bottom.thigh + 1 {
+        balanced_pose(lifter, thigh) is some(pose) and is_hip_below_ankle(lifter, pose)
+      }
     }
   }
 
@@ -112,7 +124,7 @@ pub fn descend(lifter: Lifter) -> Squat {
   while balanced_pose(lifter, lowest.thigh + 1) is some(next) {
     invariant poses.size > 0 and lowest == poses[poses.size - 1]
 
-    if is_on_floor(lifter, next) { return Squat { lifter, poses, limit: :floor } }
+    if is_through_floor(lifter, next) { return sit_on_floor(lifter, poses) }
     poses.push(next)
     lowest = next
   }

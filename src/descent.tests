@@ -1,3 +1,4 @@
+import ./body { skeleton }
 import ./lifter { Degrees }
 import ./samples { Person, average, model_can_balance, model_hip_height, model_offset }
 
@@ -70,14 +71,33 @@ test "longer thighs and a shorter torso cost depth" {
   expect leggy.bottom().thigh < descend(average).bottom().thigh - 10 * degree
 }
 
+// The hip is lowest at the bottom, within a step of the floor. The shin is only held by the ankle,
+// or by keeping the knee to its last bend.
+fn expect_landing_last(squat: Squat) {
+  (lifter, bottom) = (squat.lifter, squat.bottom())
+  height = model_hip_height(lifter, bottom)
+  expect height < 0.04
+
+  // Folded flat, equal bones put the hip on the ankle itself, and rounding may keep it a step away.
+  last_bend = Joint.knee.bend(bottom)
+  least_bend = min(last_bend, 180 * degree - 1)
+  for pose in squat.poses {
+    expect model_hip_height(lifter, pose) >= height - 1e-9
+    expect pose.shin >= pose.back
+      or pose.shin == Joint.ankle.range(lifter)
+      or least_bend <= Joint.knee.bend(pose) <= last_bend
+  }
+}
+
 fn expect_sound(squat: Squat) {
   expect Joint.knee.bend(squat.standing()) == 0
   expect squat.poses.all(pose => model_offset(squat.lifter, pose).abs() <= 0.2 + 1e-9)
 
   height = model_hip_height(squat.lifter, squat.bottom())
   expect height >= -1e-9
-  if squat.limit is :joint(_) {
-    expect not model_can_balance(squat.lifter, squat.bottom().thigh + 1)
+  match squat.limit {
+    :joint(_) => expect not model_can_balance(squat.lifter, squat.bottom().thigh + 1)
+    :floor => expect_landing_last(squat)
   }
 }
 
@@ -114,9 +134,17 @@ test "loosening the joint that's named lets a person go deeper" (person: Person)
   expect descend(looser).bottom().thigh > thigh
 }
 
-// A Person's own joints seldom let them down to the floor.
+// A Person's own joints seldom let them down to the floor, and these do if the thigh is the longer.
+fn Person.supple(self) -> Lifter {
+  Lifter { ..@lifter(), ankle_deg: 90, knee_deg: 180, hip_deg: 180 }
+}
+
+test "a very supple person stays balanced, and doesn't land before the bottom" (person: Person) {
+  expect_sound(descend(person.supple()))
+}
+
 test "a stiffer joint never gives a very supple person more depth" (person: Person) {
-  supple = Lifter { ..person.lifter(), ankle_deg: 90, knee_deg: 180, hip_deg: 180 }
+  supple = person.supple()
   bottom = descend(supple).bottom()
 
   // Each joint in turn is held to a little less than it would bend.

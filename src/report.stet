@@ -19,7 +19,7 @@ pub fn depth_text(squat: Squat) -> Text {
 pub fn limit_text(squat: Squat) -> Text {
   match squat.limit {
     :joint(joint) => "limited by the {joint.name}"
-    :floor => "limited only by the floor"
+    :floor => "limited by the floor"
   }
 }
 

@@ -13,7 +13,7 @@ test "depth is told from parallel" {
 test "no joint is blamed for the floor" {
   free = Lifter { ..average, shin_cm: 30.0, ankle_deg: 70, knee_deg: 180, hip_deg: 180 }
   text = summary(descend(free))
-  expect text.starts_with("Avery is limited only by the floor")
+  expect text.starts_with("Avery is limited by the floor")
   expect not text.contains("<- the limit")
 }
 

@@ -250,8 +250,7 @@ def check_words(lifter, panel, stage, bottom_frame):
     assert lengths == (f"shin {lifter.shin_cm} · thigh {lifter.thigh_cm} · "
                        f"torso {lifter.torso_cm} · foot {lifter.foot_cm} cm")
     assert loads == f"body {lifter.body_kg} kg · bar {lifter.bar_kg} kg"
-    limit = TEAM[lifter]
-    assert verdict == f"limited {'only by' if limit == 'floor' else 'by'} the {limit}"
+    assert verdict == f"limited by the {TEAM[lifter]}"
 
     _, thigh, back = angles(stage, bottom_frame)
     below = round(thigh - 90)

@@ -40,3 +40,25 @@ pub proof fn hip_is_up_until_parallel(lifter: Lifter, pose: Pose) {
   leaning_is_well_behaved(pose.shin)
   leaning_is_well_behaved(-pose.thigh)
 }
+
+// With the thigh at one angle, leaning the shin further never lifts the hip.
+pub proof fn lean_lowers_hip(lifter: Lifter, less: Pose, more: Pose) {
+  require 0 <= less.shin <= more.shin <= right_angle
+  require less.thigh == more.thigh, less.thigh.abs() <= half_turn
+  claim skeleton(lifter, more).hip.y <= skeleton(lifter, less).hip.y
+
+  leaning_is_well_behaved(less.shin)
+  leaning_is_well_behaved(more.shin)
+  leaning_is_well_behaved(-less.thigh)
+  if less.shin < more.shin { bone_tips_forward(less.shin, more.shin) }
+  heights_keep_order(lifter, leaning(more.shin).y, leaning(less.shin).y, leaning(-less.thigh).y)
+}
+
+// Each rounding keeps the order of two numbers. `low`, `high` and `thigh` are cosines.
+proof fn heights_keep_order(lifter: Lifter, low: F64, high: F64, thigh: F64) {
+  require -1.0 <= low <= high <= 1.0, thigh.abs() <= 1.0
+
+  spec ankle = ankle_of(lifter).y
+  claim ankle + low * lifter.shin_cm + thigh * lifter.thigh_cm
+    <= ankle + high * lifter.shin_cm + thigh * lifter.thigh_cm
+}
