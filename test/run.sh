@@ -27,6 +27,10 @@ expect_exit 0 "$PROGRAM" team.csv
 expect_text out 'Ben is limited by the ankle'
 expect_text squat.svg 'limited by the ankle'
 
+# An animation that's sent to standard output is still just the SVG file.
+expect_exit 0 "$PROGRAM" team.csv --out /dev/stdout
+cmp out squat.svg
+
 # There's no limit on how many are compared, so try a whole club.
 head -n 1 team.csv > club.csv
 for n in $(seq 200); do
