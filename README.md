@@ -33,6 +33,9 @@ that this puts on both legs together. It's negative if the weight would straight
 The exit code is 1 for a mistake in the lifters, 2 for a wrong command or a file that can't be read,
 and 3 if the output can't be written.
 
+With `--out /dev/stdout` the animation is printed, and the report goes to standard error. A reader that
+leaves early, as `head` does, then ends the command quietly with 141.
+
 ## Entering lifters
 
 The CSV file has a header, and a row for each lifter. One row will do.

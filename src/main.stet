@@ -1,7 +1,7 @@
 import cli
 import io
 import system
-import ./descent { descend }
+import ./descent { Squat, descend }
 import ./lifter { read_lifters }
 import ./picture { picture }
 import ./report { summary }
@@ -28,6 +28,15 @@ fn Failure.report(self, message: Str) -> u8 {
   io.report(@exit_code, "squat: {system.unquoted_line(message)}")
 }
 
+// The report makes way, to standard error, if the animation itself goes to standard output.
+fn save_and_report(squats: [Squat], output: Path) {
+  is_stdout_taken = io.is_same_file(output, "/dev/stdout")
+  io.save_or_print(output, add => add(picture(squats)))
+
+  report = squats.map(squat => summary(squat)).join("\n")
+  if is_stdout_taken { io.print_error(report.trim_end()) } else { io.write_stdout(report) }
+}
+
 fn main() -> u8 {
   options = cli.read<Options>("squat") catch e { return cli.report(e) }
   input = options.lifters.path()
@@ -43,10 +52,7 @@ fn main() -> u8 {
     return Failure.bad_lifter.report("{e}")
   }
 
-  io.save(output, picture(squats)) catch e { return Failure.lost_output.report("{e}") }
-  io.write_stdout(squats.map(squat => summary(squat)).join("\n")) catch e {
-    return Failure.lost_output.report("{e}")
-  }
+  save_and_report(squats, output) catch e { return Failure.lost_output.report("{e}") }
 
   0
 }

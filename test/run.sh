@@ -28,10 +28,6 @@ expect_text out 'Ben is limited by the ankle'
 expect_text squat.svg 'limited by the ankle'
 cp out report
 
-# An animation that's sent to standard output is still just the SVG file.
-expect_exit 0 "$PROGRAM" team.csv --out /dev/stdout
-cmp out squat.svg
-
 # Wherever the animation goes, it and the report each arrive whole, once, and with nothing added.
 # The arguments are the output's name, and the files where the two should end up.
 expect_apart() {
