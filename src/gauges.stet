@@ -43,12 +43,14 @@ fn bend_gauge(row: Int, squat: Squat, joint: Joint) -> Html {
 
 fn lever_gauge(row: Int, name: Literal, full_nm: F64, lever_at: fn(Frame) -> Lever) -> Html {
   gauge(row, name, "{name} leverage", lever_text(lever_at(bottom_frame)), frame => {
-    if full_nm == 0.0 { 0.0 } else { lever_at(frame).torque_nm().abs() / full_nm }
+    lever_at(frame).torque_nm().abs() / full_nm
   })
 }
 
 // `full_nm` is the torque that fills a leverage gauge, which has to be the same for all lifters.
 pub fn gauges(squat: Squat, full_nm: F64) -> Html {
+  require full_nm > 0.0  // The weight is ahead of the ankle, so even standing takes some torque.
+
   lifter = squat.lifter
   var rows = List<Html>()
   for row, joint in Joint.all { rows.push(bend_gauge(row, squat, joint)) }

@@ -8,6 +8,13 @@ test "any lifter who can stand is drawn with finite numbers" (lifter: Lifter) {
   expect not svg.contains("NaN") and not svg.contains("inf")
 }
 
+// Only the foot's length puts any torque on these joints, and it's as short as can be.
+test "a lifter with the least torque still has gauges" {
+  stiff = Lifter { ..average, foot_cm: 5.0, body_kg: 1.0, bar_kg: 0.0, knee_deg: 0 }
+  squat = descend(each(Lifter { ..stiff, ankle_deg: 0 }, Lifter { ..stiff, hip_deg: 0 }))
+  expect not picture([squat]).contains("NaN")
+}
+
 test "there's a panel for each lifter, and one legend" {
   squat = descend(average)
   svg = picture([squat, squat, squat])
