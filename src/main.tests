@@ -1,5 +1,5 @@
 // These tests run the real main on a simulated machine.
-import server/scenarios { CommandResult, read_file, run_command }
+import server/scenarios { CommandResult, check_all_or_nothing, read_file, run_command }
 
 const header = "name,shin_cm,thigh_cm,torso_cm,foot_cm,body_kg,bar_kg,ankle_deg,knee_deg,hip_deg"
 const ana = "Ana,42,38,54,25,70,80,36,145,135"
@@ -102,6 +102,15 @@ test "the animation never overwrites the lifters" with scenarios {
     }
 
     expect read_file("team.csv") == "{header}\n{ana}\n"
+  })
+}
+
+test "a kill, a power cut or a failing disk leaves the old animation or the new one"
+    with scenarios {
+  // With stiff knees there are few poses to solve, in each of the many runs.
+  with_team(["Cy,42,38,54,25,70,80,5,1,135"], () => {
+    scenarios.write_file("squat.svg", "the old animation")
+    check_all_or_nothing("team.csv")
   })
 }
 
