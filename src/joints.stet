@@ -1,6 +1,6 @@
 // How far each joint bends in a pose, and how far it may.
 import ./body { Angle, Pose, degree }
-import ./lifter { Lifter }
+import ./lifter { Degrees, Lifter }
 
 pub type Joint = ankle | knee | hip
 
@@ -27,6 +27,9 @@ pub fn Joint.room(self, lifter: Lifter, thigh: Angle) -> Angle {
 }
 
 // The rest is for claims, so it's spelled out and shares nothing with the methods above.
+
+// The code and the claims both take a limit's units as an Angle, so the two have to count alike.
+claim Degrees.units(degree) == 1
 
 // No joint is past its limit or bent backward, and the back is between upright and level.
 pub spec fn is_within_limits(lifter: Lifter, pose: Pose) -> Bool {
