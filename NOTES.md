@@ -7,8 +7,10 @@
   one of them, the other leans further to keep the balance.
 - **Which joint is "the" limit?** Because of that trade, two joints have usually run out at the
   bottom. The one named is the one that holds its bone most upright, and so forced the other to
-  cover for it. In a tie it's the knee, then the hip.
-- **What is depth?** It's the thigh's angle, as in "parallel", and not the height of the hip.
+  cover for it. In a tie it's the knee, then the hip. It needn't be the best one to work on: for
+  about one ordinary lifter in six, 5° more at another joint gives more depth than 5° at this one.
+- **What is depth?** It's the thigh's angle, as in "parallel", and not the height of the hip. With
+  knees that bend only a few degrees, the hip can end a few millimeters above where it started.
 - **What if balance comes back further down?** Past parallel the hip moves forward again, so a lifter
   with stiff ankles and very free hips may have balanced poses below a stretch that has none. They
   can't get there without falling, so the descent stops at the top of that stretch.
@@ -41,5 +43,11 @@
 - Lifters are drawn in one row, in the file's order, with one scale for lengths and one for torques.
 - The animation loops every 6 seconds. A viewer that can't animate shows the bottom.
 - The numbers in the picture and the report are those at the bottom, which needn't be the peak.
-- A name wider than 22 characters is cut short in the picture.
+- A leverage gauge shows how large the torque is, whichever way it acts. Only its number has a sign.
+- Bends are printed to 0.1°, so a joint can read "36° of 36°" just before it has run out.
+- Flesh, head and plates are only for looks, and may overlap each other or the floor. A bar of 20 kg or
+  less is drawn without plates.
+- A name wider than 22 characters is cut short in the picture. One made of very wide capitals can still
+  run past its panel.
+- Columns may come in any order, and unknown ones are ignored.
 - An existing output file is replaced, unless it's the file of lifters.

@@ -67,8 +67,8 @@ Angles may have up to two decimals.
 - Whatever is named, no pose that's within the limits and above the floor is balanced 0.01° lower.
 - If a joint is named, no pose at all within the limits is balanced 0.01° lower. That joint is exactly
   at its limit, and of those that are, it's the one that NOTES.md picks.
-- If the floor is named, the joints alone would have let the hip sink below the ankle, at most 0.01°
-  below the bottom.
+- If the floor is named, the joints alone would have let the hip sink below the ankle, on the way down
+  or at the next step.
 - Everyone reaches the bottom on the same frame and leaves it on the same frame, apart from someone
   who can't go down at all.
 
@@ -82,11 +82,11 @@ Angles may have up to two decimals.
 
 **Checked on every run:** that each number in the file is in its allowed range.
 
-**Only tested:** that a lifter starts with straight knees and goes steadily down and up, that loosening
-the named joint gives more depth, that a hip which ends on the floor lands there at the bottom and no
-sooner, the leverage, reading the file, the printed report, and all of the drawing.
-test/replay.py plays the saved SVG of nine lifters, with its own small viewer and no browser.
-It measures the figures, to see that:
+**Only tested:** that a lifter starts with straight knees and goes steadily down and up, that
+loosening the named joint gives more depth, that a hip which ends on the floor lands there at the
+bottom and no sooner, the leverage, reading the file, the printed report, that a save is all or
+nothing, and all of the drawing. test/replay.py plays the saved SVG of nine lifters, with its own
+small viewer and no browser. It measures the figures, to see that:
 - bones keep their length, heels stay on the floor, and the figures stay balanced, in step and in
   their panels
 - the marks, the rings and all the gauges match the figure in every frame, and only the limiting joint
