@@ -2,47 +2,60 @@
 
 ## Open questions about the spec
 
-- **Which balanced pose?** At any depth a lifter can trade knee travel for forward lean, and the spec
-  doesn't choose. Here the shins and the back stay parallel, as coaches cue it. When a joint holds
-  one of them, the other leans further to keep the balance.
-- **Which joint is "the" limit?** Because of that trade, two joints have usually run out at the
-  bottom. The one named is the one that holds its bone most upright, and so forced the other to
-  cover for it. In a tie it's the knee, then the hip. It needn't be the best one to work on: for
-  about one ordinary lifter in six, 5° more at another joint gives more depth than 5° at this one.
-- **What is depth?** It's the thigh's angle, as in "parallel", and not the height of the hip. With
-  knees that bend only a few degrees, the hip can end a few millimeters above where it started.
-- **What if balance comes back further down?** Past parallel the hip moves forward again, so a lifter
-  with stiff ankles and very free hips may have balanced poses below a stretch that has none. They
-  can't get there without falling, so the descent stops at the top of that stretch.
-- **What about the floor?** The hip never sinks below the height of the ankle. A lifter who gets that
-  low takes the steepest thigh that's still balanced, which means more upright shins and usually all
-  of the hip's bend. The floor is then named, and no joint. The knee stops at its last bend on the way
-  down, so that the hip lands on the bottom frame. Stopping at the first touch would look more
-  relaxed, but freer joints could then give less depth.
+- **May a lifter lean back under a front bar?** With a long torso, short feet, a high heel and a heavy
+  front bar, the weight is ahead of the middle of the foot even when they stand upright. A real lifter
+  would lean back a little. Here neither the back nor the shin ever does, so they're refused as unable
+  to stand, and that setup is never suggested.
+- **Where is the floor for someone on a wedge?** It's still the height of the ankle, which the wedge
+  lifts. So a lifter who ends on the floor sits a few centimeters higher with a heel than without.
 
 ## Rules that must always hold
 
-1. My bones keep their length, and my heels stay down.
-2. In every pose, my weight and the bar's together are over the middle of my foot.
-3. No joint of mine bends further than my coach said it can, or bends backward.
+1. My bones keep their length, and my heels stay down, on the floor or on their wedge.
+2. In every pose, my weight and the bar's together are over the middle of my sole.
+3. No joint of mine bends further than my coach said it can. My knee and my hip never bend backward,
+   and my shin never leans backward. With a front bar, my back leans 45° at most.
 4. I go down until there's no balanced pose left within my limits and above the floor, and don't stop
    sooner.
 5. The joint that's blamed for my depth has really run out.
 6. Everyone I'm compared with reaches the bottom on the same frame as I do.
 7. The leverage shown at my hip and knee is that of the pose that's drawn.
+8. My shins and my back stay parallel, unless something holds the more upright one. That's a joint
+   that has run out, or a front bar's 45°. If I end on the floor, my shin may also be held by the
+   floor or by my knee's last bend, and by nothing else.
+9. If I enter a suggested change, I reach the goal. With a degree or millimeter less I don't, and no
+   single change that would get me there is left out.
+10. Asking for a goal never changes my squat.
 
 ## Other rules
 
-- The squat is a high-bar back squat, seen in one plane: stance width and turned-out knees don't count.
+- Two joints have usually run out at the bottom. Of those that have, the one named holds its bone most
+  upright. In a tie it's the knee, then the hip. It needn't be the best one to work on.
+- Depth is the thigh's angle, as in "parallel", and not the height of the hip. With knees that bend only
+  a few degrees, the hip can end a few millimeters above where it started.
+- Balance may come back below a stretch that has none. The descent stops at the top of that stretch,
+  and a goal below it isn't reached.
+- The hip never sinks below the height of the ankle. A lifter who gets that low takes the steepest thigh
+  that's still balanced, and the floor is named, and no joint. The knee stops at its last bend on the
+  way down, so that the hip lands on the bottom frame.
+- The squat is seen in one plane: stance width and turned-out knees don't count.
 - The back is one rigid bone, which leans no further than level, and never backward.
 - Body weight is shared among the parts as in an average adult. The head and arms ride on the torso,
   so arm length isn't asked for.
-- The ankle is a quarter of the foot's length from the heel. The bar is a tenth of the torso's length
+- The ankle is a quarter of the foot's length from the heel. A high bar is a tenth of the torso's length
   behind the shoulder.
+- The foot's length is measured along the sole, so the sine of a wedge's tilt is the heel's height over
+  that length.
 - A lifter who can't balance even when standing is refused by name, and nothing is saved.
 - Lifters are drawn in one row, in the file's order, with one scale for lengths and one for torques.
 - The animation loops every 6 seconds. A viewer that can't animate shows the bottom.
-- The numbers in the picture and the report are those at the bottom, which needn't be the peak.
+- Apart from those at the goal, the numbers in the picture and the report are those at the bottom, which
+  needn't be the peak.
+- Someone who misses the goal by less than half a degree can read "stops at parallel" and "misses the
+  goal by 0.1°" together.
+- The goal's dashed line moves with the knee. It's cut short where it would leave the panel or go through
+  the floor, and the legend only has it when there's a goal.
+- The ankle's gauge is empty while its bend is negative.
 - A leverage gauge shows how large the torque is, whichever way it acts. Only its number has a sign.
 - Bends are printed to 0.1°, so a joint can read "36° of 36°" just before it has run out.
 - Flesh, head and plates are only for looks, and may overlap each other or the floor. A bar of 20 kg or
