@@ -13,6 +13,11 @@ const tolerance_cm = 0.2
 // Nobody squats with the shoulders below the hips, where the bar would roll off.
 const flat_back = 90 * degree
 
+// A front bar would roll off much sooner.
+fn most_back_lean(lifter: Lifter) -> Angle {
+  if lifter.bar_position is :front { 45 * degree } else { flat_back }
+}
+
 pub fn is_balanced(lifter: Lifter, pose: Pose) -> Bool {
   // The weight is within 2 mm of the middle of the foot.
   claim result == (-0.2 <= weight_offset(lifter, pose) <= 0.2)
@@ -37,12 +42,12 @@ pub fn last_passing(low: Angle, high: Angle, passes: fn(Angle) -> Bool) -> Angle
   best
 }
 
-// The shin and the back lean together. Once a joint holds one of them, the other goes on alone.
+// The shin and the back lean together. Once one of them is held, the other goes on alone.
 fn leaning_pose(lifter: Lifter, thigh: Angle, lean: Angle) -> Pose {
   Pose {
     shin: min(lean, min(Joint.ankle.room(lifter, thigh), Joint.knee.room(lifter, thigh))),
     thigh,
-    back: min(lean, Joint.hip.room(lifter, thigh)),
+    back: min(lean, min(Joint.hip.room(lifter, thigh), most_back_lean(lifter))),
   }
 }
 
@@ -86,6 +91,7 @@ pub fn balanced_pose(lifter: Lifter, thigh: Angle) -> Pose? {
   // With any less lean than that, the knee and the hip would bend backward.
   least_lean = max(0, -thigh)
   if Joint.all.any(joint => joint.room(lifter, thigh) < least_lean) { return none }
+  if most_back_lean(lifter) < least_lean { return none }
 
   // More lean never moves the weight backward, so this search covers the whole range of balance.
   lean = last_passing(least_lean, flat_back, tried => {

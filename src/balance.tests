@@ -20,6 +20,13 @@ test "the back covers for a stiff ankle, and the shin for a stiff hip" {
   expect stiff_hip.back == 30 * degree and stiff_hip.shin > free.shin
 }
 
+test "under a front bar the back stops at 45 degrees, and the shin goes on alone" {
+  leggy = Lifter { ..average, thigh_cm: 52.0, ankle_deg: 70, knee_deg: 170, hip_deg: 170 }
+  expect at_parallel(Lifter { ..leggy, torso_cm: 36.0 }).back > 45 * degree
+  front = at_parallel(Lifter { ..leggy, torso_cm: 36.0, bar_position: :front })
+  expect front.back == 45 * degree and front.shin > 45 * degree
+}
+
 test "longer thighs need more lean" {
   supple = Lifter { ..average, ankle_deg: 60, knee_deg: 160, hip_deg: 160 }
   expect at_parallel(Lifter { ..supple, thigh_cm: 50.0 }).back > at_parallel(supple).back

@@ -5,7 +5,7 @@
 part proofs/body, proofs/shift, proofs/weight
 
 import vectors { Vec2, vec2 }
-import ./lifter { Lifter }
+import ./lifter { BarPosition, Lifter }
 
 pub type Point = Vec2<F64>
 
@@ -25,8 +25,12 @@ pub data Pose { shin: Angle, thigh: Angle, back: Angle }
 const ankle_from_heel = 0.25
 const ankle_height = 0.28
 
-// A high bar rests this far behind the shoulder, in torso lengths.
-pub const bar_setback = 0.1
+// Where the bar is carried, in torso lengths from the shoulder: ahead of the back, and up along it.
+pub table bar_place(position: BarPosition) -> Point {
+  :high  => vec2(-0.1, 0.0)
+  :low   => vec2(-0.1, -0.15)
+  :front => vec2(0.1, 0.0)
+}
 
 pub data Skeleton { ankle: Point, knee: Point, hip: Point, shoulder: Point, bar: Point }
 
@@ -46,7 +50,9 @@ pub fn skeleton(lifter: Lifter, pose: Pose) -> Skeleton {
   hip = knee + leaning(-pose.thigh) * lifter.thigh_cm
   spine = leaning(pose.back) * lifter.torso_cm
   shoulder = hip + spine
-  Skeleton { ankle, knee, hip, shoulder, bar: shoulder + vec2(-spine.y, spine.x) * bar_setback }
+  place = bar_place(lifter.bar_position)
+  bar = shoulder + vec2(spine.y, -spine.x) * place.x + spine * place.y
+  Skeleton { ankle, knee, hip, shoulder, bar }
 }
 
 pub data Load { kg: F64, center: Point }
@@ -126,11 +132,17 @@ spec fn sway_of(pose: Pose) -> Sway {
 // The same offset as one formula, by how much weight each bone carries. It's for claims.
 spec fn plain_offset(lifter: Lifter, sway: Sway) -> F64 {
   (body, bar) = (lifter.body_kg, lifter.bar_kg)
+  bar_sway = match lifter.bar_position {
+    :high => sway.back - 0.1 * sway.setback
+    :low => 0.85 * sway.back - 0.1 * sway.setback
+    :front => sway.back + 0.1 * sway.setback
+  }
+
   moment = -0.25 * lifter.foot_cm * (0.971 * body + bar)
     + lifter.shin_cm * sway.shin * ((0.878 + 0.093 * 0.567) * body + bar)
     + lifter.thigh_cm * sway.thigh * ((0.678 + 0.2 * 0.567) * body + bar)
-    + lifter.torso_cm * sway.back * ((0.497 * 0.5 + 0.1 * 0.8 + 0.081 * 1.3) * body + bar)
-    - lifter.torso_cm * sway.setback * 0.1 * bar
+    + lifter.torso_cm * sway.back * (0.497 * 0.5 + 0.1 * 0.8 + 0.081 * 1.3) * body
+    + lifter.torso_cm * bar_sway * bar
   moment / (body + bar)
 }
 

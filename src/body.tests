@@ -21,6 +21,18 @@ test "the bar lies on top of a flat back" {
   expect is_at(skeleton(average, Pose { shin: 0, thigh: 0, back: 90 * degree }).bar, 44.0, 95.72)
 }
 
+test "a low bar is further down the back, and a front bar is square to it" {
+  (low, front) =
+    (Lifter { ..average, bar_position: :low }, Lifter { ..average, bar_position: :front })
+  upright = Pose { shin: 0, thigh: 0, back: 0 }
+  expect is_at(skeleton(low, upright).bar, -11.0, 133.22)
+  expect is_at(skeleton(front, upright).bar, -1.0, 140.72)
+
+  flat = Pose { ..upright, back: 90 * degree }
+  expect is_at(skeleton(low, flat).bar, 36.5, 95.72)
+  expect is_at(skeleton(front, flat).bar, 44.0, 85.72)
+}
+
 test "bones keep their length, and the foot stays put" (
   lifter: Lifter,
   shin: AnyAngle,

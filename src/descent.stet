@@ -64,8 +64,9 @@ fn limiting_joint(lifter: Lifter, bottom: Pose) -> Joint {
   proved require any joint: Joint { has_run_out(lifter, bottom, joint) }
   claim is_the_one_to_name(lifter, bottom, result)
 
-  [Joint.knee, :hip, :ankle].min_by(one => one.room(lifter, bottom.thigh))
-    else panic("there are three joints")
+  // Under a front bar the hip can have the least room, and yet not have used it.
+  run_out = [Joint.knee, :hip, :ankle].filter(one => one.bend(bottom) == one.range(lifter))
+  run_out.min_by(one => one.room(lifter, bottom.thigh)) else panic("a joint has run out")
 }
 
 // Finishes a descent that has met the floor, as more upright shins can take the thigh further.

@@ -1,5 +1,5 @@
 import ./body { skeleton }
-import ./lifter { Degrees }
+import ./lifter { BarPosition, Degrees }
 import ./samples { Person, average, model_can_balance, model_hip_height, model_offset }
 
 fn with_ranges(ankle: Degrees, knee: Degrees, hip: Degrees) -> Lifter {
@@ -31,6 +31,20 @@ test "in a tie, the knee is named, and then the hip" {
   // It's a real tie, so another joint leaves just as much room.
   thigh = squat.bottom().thigh
   expect Joint.all.count(joint => joint.room(lifter, thigh) == named.room(lifter, thigh)) >= 2
+}
+
+test "a hip that a front bar keeps from running out isn't named, though it has the least room" {
+  leggy = Lifter { ..with_ranges(50, 170, 100), thigh_cm: 62.0, torso_cm: 36.0 }
+  squat = descend(Lifter { ..leggy, bar_position: :front })
+  bottom = squat.bottom()
+  expect bottom.back == 45 * degree and Joint.hip.bend(bottom) < 100 * degree
+  expect Joint.hip.room(leggy, bottom.thigh) < bottom.shin
+  expect squat.limit == :joint(:ankle)
+}
+
+test "someone whose front bar tips them forward even when upright is refused" {
+  top_heavy = Lifter { ..average, torso_cm: 70.0, foot_cm: 18.0, bar_kg: 300.0 }
+  expect descend(Lifter { ..top_heavy, bar_position: :front }) fails CannotStand { name: "Avery" }
 }
 
 test "someone who can't lean at all can't get their weight over the middle of the foot" {
@@ -169,6 +183,7 @@ test "every corner of the allowed sizes is solved" {
     foot_cm: each(5.0, 200.0),
     body_kg,
     bar_kg,
+    bar_position: each(BarPosition.all),
   }
 
   expect_sound_or_unable_to_stand(lifter)

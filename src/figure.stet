@@ -4,7 +4,8 @@
 // joint below it. Only those turns are animated, so the bones keep their length and the foot stays
 // flat even between frames, where a viewer that blended the joints' positions would shorten them.
 import markup
-import ./body { ankle_of, bar_setback, in_degrees }
+import vectors { vec2 }
+import ./body { ankle_of, bar_place, in_degrees }
 import ./descent { Squat }
 import ./joints { Joint }
 import ./lifter { Lifter }
@@ -79,21 +80,28 @@ fn bone(squat: Squat, joint: Joint) -> Html {
 }
 
 fn head_and_arm(lifter: Lifter) -> Html {
-  hand_x = number(-bar_setback * lifter.torso_cm / girth(lifter))
+  hand = bar_place(lifter.bar_position) * lifter.torso_cm / girth(lifter)
+  elbow = match lifter.bar_position {
+    :high => vec2(-12.0, -24.0)
+    :low => vec2(-18.0, -20.0)
+    :front => vec2(26.0, -7.0)
+  }
+
+  arm = "M2 -5L{pair(elbow)}L{pair(hand)}"
   """
     <g transform='scale({number(girth(lifter))})'>
     <path class='flesh' d='M-4 0L-2 13H6L5 0Z'/><circle class='flesh' cx='3' cy='18' r='10'/>
     <path class='flesh' d='M12.5 20L15.5 15L11 13.5Z'/><circle class='eye' cx='8.5' cy='20' r='1.1'/>
-    <path class='arm edge' d='M2 -5L-12 -24L{hand_x} 0'/>
-    <path class='arm' d='M2 -5L-12 -24L{hand_x} 0'/></g>
+    <path class='arm edge' d='{arm}'/><path class='arm' d='{arm}'/></g>
     """
 }
 
 fn barbell(lifter: Lifter) -> Html {
-  x = number(-bar_setback * lifter.torso_cm)
-  sleeve: Html = "<circle class='bar' cx='{x}' r='{number(2.8 * girth(lifter))}'/>"
+  place = bar_place(lifter.bar_position) * lifter.torso_cm
+  (x, y) = (number(place.x), number(place.y))
+  sleeve: Html = "<circle class='bar' cx='{x}' cy='{y}' r='{number(2.8 * girth(lifter))}'/>"
   if lifter.bar_kg <= empty_bar_kg { return sleeve }
-  "<circle class='plate' cx='{x}' r='{number(19.0 * girth(lifter))}'/>{sleeve}"
+  "<circle class='plate' cx='{x}' cy='{y}' r='{number(19.0 * girth(lifter))}'/>{sleeve}"
 }
 
 pub fn figure(squat: Squat) -> Html {

@@ -31,12 +31,14 @@ pub fn Joint.room(self, lifter: Lifter, thigh: Angle) -> Angle {
 // The code and the claims both take a limit's units as an Angle, so the two have to count alike.
 claim Degrees.units(degree) == 1
 
-// No joint is past its limit or bent backward, and the back is between upright and level.
+// No joint is past its limit or bent backward, and the back is between upright and level, or within
+// 45 degrees of upright under a front bar.
 pub spec fn is_within_limits(lifter: Lifter, pose: Pose) -> Bool {
   0 <= pose.shin <= lifter.ankle_deg.units
     and 0 <= pose.shin + pose.thigh <= lifter.knee_deg.units
     and 0 <= pose.thigh + pose.back <= lifter.hip_deg.units
     and 0 <= pose.back <= 90 * degree
+    and (lifter.bar_position is not :front or pose.back <= 45 * degree)
 }
 
 pub spec fn has_run_out(lifter: Lifter, pose: Pose, joint: Joint) -> Bool {
@@ -47,11 +49,13 @@ pub spec fn has_run_out(lifter: Lifter, pose: Pose, joint: Joint) -> Bool {
   }
 }
 
-// The shin and the back are parallel, unless a joint that has run out holds the more upright one.
+// The shin and the back are parallel, unless a joint that has run out holds the more upright one,
+// or a front bar holds the back.
 pub spec fn is_parallel_unless_held(lifter: Lifter, pose: Pose) -> Bool {
   is_shin_held = has_run_out(lifter, pose, :ankle) or has_run_out(lifter, pose, :knee)
-  (pose.shin >= pose.back or is_shin_held)
-    and (pose.back >= pose.shin or has_run_out(lifter, pose, :hip))
+  is_back_held =
+    has_run_out(lifter, pose, :hip) or (lifter.bar_position is :front and pose.back == 45 * degree)
+  (pose.shin >= pose.back or is_shin_held) and (pose.back >= pose.shin or is_back_held)
 }
 
 // Of the joints that have run out, the one to name holds its bone most upright. In a tie it's the

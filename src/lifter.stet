@@ -1,5 +1,6 @@
 // What the coach enters about each lifter, and how it's read from a CSV file.
 import csv
+import format { Flat }
 import unicode
 
 // The ranges are wide enough for any person, and catch a length in meters or millimeters.
@@ -17,6 +18,8 @@ fn is_name(text: Str) -> Bool {
   not unicode.trim(text).is_empty() and not text.chars.any(c => c.is_unsafe_to_print())
 }
 
+pub type BarPosition = high | low | front
+
 // Lengths run from joint to joint, and each bend is measured from standing straight.
 pub data Lifter {
   name: Name,
@@ -29,9 +32,18 @@ pub data Lifter {
   ankle_deg: AnkleRange,
   knee_deg: HingeRange,
   hip_deg: HingeRange,
+  bar_position: BarPosition = :high,
 }
 
-Lifter is csv.Csv
+// A blank cell doesn't take a field's default, so the setup is read beside the rest.
+data Row { lifter: Flat<Lifter>, bar_position: BarPosition? }
+
+Row is csv.Csv
+Lifter is csv.Csv { skip bar_position }
+
+fn Row.with_setup(self) -> Lifter {
+  Lifter { ..@lifter.value, bar_position: @bar_position else :high }
+}
 
 pub data NoLifters {}
 
@@ -42,7 +54,8 @@ pub NoLifters is Shown {
 pub fn read_lifters(text: Str) -> List<Lifter> {
   claim if succeeds { result.size > 0 }
 
-  lifters = csv.decode<Lifter>(text, ',', csv.RecordOptions { trim_cells: true })
-  if lifters.is_empty() { fail NoLifters {} }
-  lifters
+  options = csv.RecordOptions { allow_missing: ["bar_position"], trim_cells: true }
+  rows = csv.decode<Row>(text, ',', options)
+  if rows.is_empty() { fail NoLifters {} }
+  rows.map(row => row.with_setup())
 }

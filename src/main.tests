@@ -11,6 +11,12 @@ fn with_team(rows: [Str], scene: fn()) {
   scenarios.run(main, autostart: false, files: [("team.csv", team)], scene)
 }
 
+// The same, for rows that end with a setup.
+fn with_setups(rows: [Str], scene: fn()) {
+  team = "{header},bar_position\n{rows.join("\n")}\n"
+  scenarios.run(main, autostart: false, files: [("team.csv", team)], scene)
+}
+
 fn expect_refusal(rows: [Str], message: Str) {
   with_team(rows, () => {
     expect run_command("team.csv") == CommandResult { exit_code: 1, stderr: "squat: {message}\n" }
@@ -38,6 +44,50 @@ const ana_and_ben = """
 test "each lifter is reported, in the file's order" with scenarios {
   with_team([ana, ben], () => {
     expect run_command("team.csv") == CommandResult { stdout: ana_and_ben }
+  })
+}
+
+test "a setup that isn't the default follows the name" with scenarios {
+  with_setups(["{ben},", "{ben},low", "{ben},front"], () => {
+    expect run_command("team.csv") == CommandResult { stdout: ben_in_each_setup }
+  })
+}
+
+const ben_in_each_setup = """
+  Ben is limited by the ankle: stops 9° above parallel, back leans 54°
+    ankle          36° of 36°      <- the limit
+    knee           116.9° of 145°
+    hip            135° of 135°    ran out too
+    hip leverage   31 cm, 382 N·m
+    knee leverage  18 cm, 247 N·m
+
+  Ben (low bar) is limited by the ankle: stops 15° above parallel, back leans 60°
+    ankle          36° of 36°      <- the limit
+    knee           110.7° of 145°
+    hip            135° of 135°    ran out too
+    hip leverage   29 cm, 368 N·m
+    knee leverage  18 cm, 247 N·m
+
+  Ben (front bar) is limited by the ankle: stops 12° above parallel, back leans 45°
+    ankle          36° of 36°      <- the limit
+    knee           114.5° of 145°
+    hip            123.5° of 135°
+    hip leverage   30 cm, 378 N·m
+    knee leverage  18 cm, 247 N·m
+
+  """
+
+test "a bad setup is refused" with scenarios {
+  (row, message) = each(
+    (
+      "{ben},overhead",
+      "bar_position: must be one of the allowed values (high, low, front), on line 3",
+    ),
+    ("{ben},Low", "bar_position: must be one of the allowed values (high, low, front), on line 3"),
+  )
+  with_setups(["{ana},high", row], () => {
+    expect run_command("team.csv") == CommandResult { exit_code: 1, stderr: "squat: {message}\n" }
+    expect read_file("squat.svg") is none
   })
 }
 

@@ -6,7 +6,7 @@ import ./descent { Squat }
 import ./figure { figure, reach }
 import ./gauges { gauges, peak_torque_nm }
 import ./marks { bar_trail, lever_marks, plumb_line }
-import ./report { depth_text, lean_text, limit_text }
+import ./report { depth_text, lean_text, limit_text, setup_text }
 import ./svg { number }
 
 // These are in pixels.
@@ -40,10 +40,16 @@ fn largest_scale(squat: Squat) -> F64 {
 
 fn heading(squat: Squat) -> Html {
   lifter = squat.lifter
+  setup: Html = if setup_text(lifter) is some(text) {
+    " · <tspan class='setup'>{text}</tspan>"
+  } else {
+    ""
+  }
+
   """
     <text class='name' y='38'>{unicode.truncate(lifter.name, 22)}</text>
     <text class='note' y='60'>shin {number(lifter.shin_cm)} · thigh {number(lifter.thigh_cm)} · torso {number(lifter.torso_cm)} · foot {number(lifter.foot_cm)} cm</text>
-    <text class='note' y='78'>body {number(lifter.body_kg)} kg · bar {number(lifter.bar_kg)} kg</text>
+    <text class='note' y='78'>body {number(lifter.body_kg)} kg · bar {number(lifter.bar_kg)} kg{setup}</text>
     """
 }
 

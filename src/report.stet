@@ -3,12 +3,18 @@ import unicode
 import ./body { Angle, Lever, degree, hip_lever, in_degrees, knee_lever }
 import ./descent { Squat }
 import ./joints { Joint }
+import ./lifter { Lifter }
 
 fn whole(number: F64) -> Int {
   number.round().to_int() else panic("a lifter's ranges are finite")
 }
 
 fn degrees_text(angle: Angle) -> Text { "{in_degrees(angle).round_to(1)}°" }
+
+// Returns the parts of the setup that aren't the default, or none if it all is.
+pub fn setup_text(lifter: Lifter) -> Text? {
+  if lifter.bar_position is :high { none } else { "{lifter.bar_position.name} bar" }
+}
 
 pub fn depth_text(squat: Squat) -> Text {
   below = whole(in_degrees(squat.bottom().thigh - 90 * degree))
@@ -47,6 +53,7 @@ pub fn summary(squat: Squat) -> Text {
 
   rows.push(["  hip leverage", lever_text(hip_lever(lifter, bottom))])
   rows.push(["  knee leverage", lever_text(knee_lever(lifter, bottom))])
-  headline = "{lifter.name} is {limit_text(squat)}: stops {depth_text(squat)}, {lean_text(squat)}"
+  who = if setup_text(lifter) is some(setup) { "{lifter.name} ({setup})" } else { lifter.name }
+  headline = "{who} is {limit_text(squat)}: stops {depth_text(squat)}, {lean_text(squat)}"
   "{headline}\n{unicode.format_table(rows, [:left, :left, :left])}"
 }

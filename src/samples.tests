@@ -1,6 +1,6 @@
 // Lifters for the tests, and a plain model of their balance.
 import ./body { Pose }
-import ./lifter { Degrees, Lifter }
+import ./lifter { BarPosition, Degrees, Lifter }
 
 pub const average = Lifter {
   name: "Avery",
@@ -22,11 +22,13 @@ pub fn model_offset(lifter: Lifter, pose: Pose) -> F64 {
   thigh = (F64(pose.thigh) / 100.0).to_radians()
   back = (F64(pose.back) / 100.0).to_radians()
   (body, bar) = (lifter.body_kg, lifter.bar_kg)
+  bar_height = if lifter.bar_position is :low { 0.85 } else { 1.0 }
+  bar_ahead = if lifter.bar_position is :front { 0.1 } else { -0.1 }
   moment = -0.25 * lifter.foot_cm * (0.971 * body + bar)
     + lifter.shin_cm * shin.sin() * ((0.878 + 0.093 * 0.567) * body + bar)
     - lifter.thigh_cm * thigh.sin() * ((0.678 + 0.2 * 0.567) * body + bar)
-    + lifter.torso_cm * back.sin() * ((0.497 * 0.5 + 0.1 * 0.8 + 0.081 * 1.3) * body + bar)
-    - lifter.torso_cm * back.cos() * 0.1 * bar
+    + lifter.torso_cm * back.sin() * ((0.497 * 0.5 + 0.1 * 0.8 + 0.081 * 1.3) * body)
+    + lifter.torso_cm * (back.sin() * bar_height + back.cos() * bar_ahead) * bar
   moment / (body + bar)
 }
 
@@ -41,7 +43,8 @@ pub fn model_hip_height(lifter: Lifter, pose: Pose) -> F64 {
 pub fn model_can_balance(lifter: Lifter, thigh: Int) -> Bool {
   low = max(0, -thigh)
   shin_high = min(lifter.ankle_deg.units, lifter.knee_deg.units - thigh)
-  back_high = min(9000, lifter.hip_deg.units - thigh)
+  back_cap = if lifter.bar_position is :front { 4500 } else { 9000 }
+  back_high = min(back_cap, lifter.hip_deg.units - thigh)
   if shin_high < low or back_high < low { return false }
 
   var reaches_forward = false, reaches_back = false
@@ -66,6 +69,7 @@ pub data Person {
   ankle: Ankle,
   knee: Hinge,
   hip: Hinge,
+  bar_position: BarPosition,
 }
 
 pub type Limb = Int where 30 <= it <= 60
@@ -83,5 +87,6 @@ pub fn Person.lifter(self) -> Lifter {
     ankle_deg: Degrees.units(@ankle * 100),
     knee_deg: Degrees.units(@knee * 100),
     hip_deg: Degrees.units(@hip * 100),
+    bar_position: @bar_position,
   }
 }

@@ -2,6 +2,7 @@
 text { font: 14px Helvetica, Arial, sans-serif; fill: #2b2f36; text-anchor: middle }
 .name { font-size: 24px; font-weight: bold; fill: currentColor }
 .note { font-size: 12px; fill: #666c76 }
+.setup { font-size: 14px; font-weight: bold; fill: currentColor }
 .verdict { font-size: 20px; font-weight: bold; fill: #d22f27 }
 .teal { color: #3f8f9b }
 .violet { color: #7a6bb5 }

@@ -9,7 +9,9 @@ from collections import namedtuple
 from functools import cache
 
 Lifter = namedtuple(
-    "Lifter", "name shin_cm thigh_cm torso_cm foot_cm body_kg bar_kg ankle_deg knee_deg hip_deg")
+    "Lifter",
+    "name shin_cm thigh_cm torso_cm foot_cm body_kg bar_kg ankle_deg knee_deg hip_deg bar_position",
+    defaults=["high"])
 STUCK = Lifter("Can't go down", 40, 44, 50, 24, 80, 100, 0, 0, 135)
 
 # Each lifter, and what stops them.
@@ -23,6 +25,8 @@ TEAM = {
     Lifter("Fused ankles", 40, 20.5, 50, 24, 80, 102.5, 0, 89.72, 180): "knee",
     Lifter("Three-way tie", 40, 44, 50, 24, 80, 100, 35.35, 100, 100): "knee",
     STUCK: "knee",
+    Lifter("Low bar", 40, 48, 46, 25, 70, 80, 36, 145, 135, "low"): "ankle",
+    Lifter("Front bar", 40, 48, 46, 25, 70, 80, 36, 145, 135, "front"): "ankle",
 }
 SVG = "{http://www.w3.org/2000/svg}"
 
@@ -100,7 +104,8 @@ def joints(stage, time):
              for line, origin, unit in drawn(stage, time, "bone")]
     assert abs(bones[0][1] - bones[1][0]) + abs(bones[1][1] - bones[2][0]) < 1e-9
     [(bar, origin, unit)] = drawn(stage, time, "bar")
-    return [start for start, _ in bones] + [bones[2][1], origin + unit * float(bar.get("cx"))]
+    middle = complex(float(bar.get("cx")), float(bar.get("cy")))
+    return [start for start, _ in bones] + [bones[2][1], origin + unit * middle]
 
 
 def weights(lifter, ankle, knee, hip, shoulder, bar):
@@ -143,6 +148,20 @@ def check_pose(lifter, stage, time):
         assert -1e-9 <= bend <= limit + 1e-9, "a joint is past its limit"
 
     assert abs(center(weights(lifter, *points)).real) <= 0.21, "the lifter is off balance"
+
+
+def check_carry(lifter, stage, frame):
+    """Checks that the bar is where this lifter carries it, and that the hand is on it."""
+    _, _, hip, shoulder, bar = joints(stage, frame)
+    up, ahead = shoulder - hip, (shoulder - hip) * -1j
+    offset = {"high": -.1 * ahead, "low": -.1 * ahead - .15 * up, "front": .1 * ahead}
+    assert abs(bar - shoulder - offset[lifter.bar_position]) < 0.01, "the bar is astray"
+    if lifter.bar_position == "front":
+        assert angles(stage, frame)[2] <= 45 + 1e-9, "the bar would roll off"
+
+    for arm, origin, unit in drawn(stage, frame, "arm"):
+        hand = complex(*map(float, arm.get("d").rpartition("L")[2].split()))
+        assert abs(origin + unit * hand - bar) < 0.1, "the hand is off the bar"
 
 
 def animated(element, attribute, time):
@@ -245,11 +264,13 @@ def check_lever_gauges(root, stages, frame_count, bottom_frame):
 
 
 def check_words(lifter, panel, stage, bottom_frame):
-    name, lengths, loads, verdict, stop = (text.text for text in panel.findall(SVG + "text"))
+    name, lengths, loads, verdict, stop = (
+        "".join(text.itertext()) for text in panel.findall(SVG + "text"))
     assert name == lifter.name
     assert lengths == (f"shin {lifter.shin_cm} · thigh {lifter.thigh_cm} · "
                        f"torso {lifter.torso_cm} · foot {lifter.foot_cm} cm")
-    assert loads == f"body {lifter.body_kg} kg · bar {lifter.bar_kg} kg"
+    setup = "" if lifter.bar_position == "high" else f" · {lifter.bar_position} bar"
+    assert loads == f"body {lifter.body_kg} kg · bar {lifter.bar_kg} kg{setup}"
     assert verdict == f"limited by the {TEAM[lifter]}"
 
     _, thigh, back = angles(stage, bottom_frame)
@@ -340,6 +361,7 @@ def main():
         for half_frames in range(2 * frame_count - 1):
             check_pose(lifter, stage, half_frames / 2)
         for frame in range(frame_count):
+            check_carry(lifter, stage, frame)
             check_marks(lifter, stage, frame, bottom[0])
             check_levers(lifter, stage, frame)
             check_rings(lifter, stage, frame, style)

@@ -4,6 +4,7 @@ part of balance
 // Every joint leaves room for the least lean that keeps the knee and the hip from bending backward.
 spec fn has_room(lifter: Lifter, thigh: Angle) -> Bool {
   -thigh <= lifter.ankle_deg.units
+    and -thigh <= most_back_lean(lifter)
     and thigh <= lifter.knee_deg.units
     and thigh <= lifter.hip_deg.units
 }
