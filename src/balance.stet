@@ -42,10 +42,14 @@ pub fn last_passing(low: Angle, high: Angle, passes: fn(Angle) -> Bool) -> Angle
   best
 }
 
+// A shin that may lean this far is held by nothing but the joints.
+pub const flat_shin = 90 * degree
+
 // The shin and the back lean together. Once one of them is held, the other goes on alone.
-fn leaning_pose(lifter: Lifter, thigh: Angle, lean: Angle) -> Pose {
+fn leaning_pose(lifter: Lifter, thigh: Angle, most_shin: Angle, lean: Angle) -> Pose {
+  shin_room = min(Joint.ankle.room(lifter, thigh), Joint.knee.room(lifter, thigh))
   Pose {
-    shin: min(lean, min(Joint.ankle.room(lifter, thigh), Joint.knee.room(lifter, thigh))),
+    shin: min(lean, min(shin_room, most_shin)),
     thigh,
     back: min(lean, min(Joint.hip.room(lifter, thigh), most_back_lean(lifter))),
   }
@@ -58,18 +62,30 @@ pub spec fn cannot_balance(lifter: Lifter, thigh: Angle) -> Bool {
   }
 }
 
-spec fn most_lean(lifter: Lifter, thigh: Angle) -> Pose { leaning_pose(lifter, thigh, flat_back) }
+// The same, of the poses whose shin leans no more than this.
+pub spec fn cannot_balance_held(lifter: Lifter, thigh: Angle, most_shin: Angle) -> Bool {
+  every pose: Pose {
+    if pose.thigh == thigh and pose.shin <= most_shin and is_within_limits(lifter, pose) {
+      not is_balanced(lifter, pose)
+    }
+  }
+}
+
+spec fn most_lean(lifter: Lifter, thigh: Angle, most_shin: Angle) -> Pose {
+  leaning_pose(lifter, thigh, most_shin, flat_back)
+}
 
 // The ways that a depth can have no balanced pose: a joint doesn't bend that far, the weight is
 // ahead even with the least lean, or it's behind even with the most.
-spec fn is_out_of_reach(lifter: Lifter, thigh: Angle) -> Bool {
-  not has_room(lifter, thigh)
-    or weight_offset(lifter, leaning_pose(lifter, thigh, max(0, -thigh))) > 0.2
-    or weight_offset(lifter, most_lean(lifter, thigh)) < -0.2
+spec fn is_out_of_reach(lifter: Lifter, thigh: Angle, most_shin: Angle) -> Bool {
+  not has_room(lifter, thigh, most_shin)
+    or weight_offset(lifter, leaning_pose(lifter, thigh, most_shin, max(0, -thigh))) > 0.2
+    or weight_offset(lifter, most_lean(lifter, thigh, most_shin)) < -0.2
 }
 
 // Returns a balanced pose with the thigh at this angle, or none if the limits leave no such pose.
-pub fn balanced_pose(lifter: Lifter, thigh: Angle) -> Pose? {
+// `most_shin` is for something other than a joint that holds the shin.
+pub fn balanced_pose(lifter: Lifter, thigh: Angle, most_shin: Angle = flat_shin) -> Pose? {
   require -360 * degree <= thigh <= 360 * degree
   claim never panics
   claim terminates
@@ -77,28 +93,32 @@ pub fn balanced_pose(lifter: Lifter, thigh: Angle) -> Pose? {
     pose.thigh == thigh and is_within_limits(lifter, pose) and is_balanced(lifter, pose)
   }
 
-  claim if result is some(pose) { is_parallel_unless_held(lifter, pose) }
+  claim if result is some(pose) {
+    pose.shin <= most_shin
+      and (is_parallel_unless_held(lifter, pose) or most_shin == pose.shin < pose.back)
+  }
+
   claim if result is none {
-    cannot_balance(lifter, thigh) and is_out_of_reach(lifter, thigh)
+    cannot_balance_held(lifter, thigh, most_shin) and is_out_of_reach(lifter, thigh, most_shin)
   }
 
   // Lean is only held back from someone who'd be too far forward with all of it.
-  claim if result is some(pose) and pose != most_lean(lifter, thigh) {
-    weight_offset(lifter, most_lean(lifter, thigh)) > 0.0
+  claim if result is some(pose) and pose != most_lean(lifter, thigh, most_shin) {
+    weight_offset(lifter, most_lean(lifter, thigh, most_shin)) > 0.0
   }
 
   // Someone who stands straight leans a little from the ankles, so the thigh starts out negative.
   // With any less lean than that, the knee and the hip would bend backward.
   least_lean = max(0, -thigh)
   if Joint.all.any(joint => joint.room(lifter, thigh) < least_lean) { return none }
-  if most_back_lean(lifter) < least_lean { return none }
+  if min(most_shin, most_back_lean(lifter)) < least_lean { return none }
 
   // More lean never moves the weight backward, so this search covers the whole range of balance.
   lean = last_passing(least_lean, flat_back, tried => {
-    weight_offset(lifter, leaning_pose(lifter, thigh, tried)) <= 0.0
+    weight_offset(lifter, leaning_pose(lifter, thigh, most_shin, tried)) <= 0.0
   })
 
-  pose = leaning_pose(lifter, thigh, lean)
-  proof search_misses_nothing(lifter, thigh, lean)
+  pose = leaning_pose(lifter, thigh, most_shin, lean)
+  proof search_misses_nothing(lifter, thigh, most_shin, lean)
   if is_balanced(lifter, pose) { pose } else { none }
 }

@@ -20,6 +20,12 @@ test "the back covers for a stiff ankle, and the shin for a stiff hip" {
   expect stiff_hip.back == 30 * degree and stiff_hip.shin > free.shin
 }
 
+test "the back covers for a shin that something else holds, as for a stiff ankle" {
+  supple = Lifter { ..average, ankle_deg: 50, hip_deg: 160 }
+  held = balanced_pose(supple, 90 * degree, 30 * degree)
+  expect held == at_parallel(Lifter { ..supple, ankle_deg: 30 })
+}
+
 test "under a front bar the back stops at 45 degrees, and the shin goes on alone" {
   leggy = Lifter { ..average, thigh_cm: 52.0, ankle_deg: 70, knee_deg: 170, hip_deg: 170 }
   expect at_parallel(Lifter { ..leggy, torso_cm: 36.0 }).back > 45 * degree

@@ -1,10 +1,10 @@
 // Keeps the hip from sinking below the ankle, which is where a lifter sits on the floor.
 part proofs/floor
 
-import ./balance { balanced_pose, is_balanced, last_passing }
+import ./balance { balanced_pose, flat_shin, is_balanced, last_passing }
 import ./body { Angle, Pose, degree, skeleton }
 import ./joints { Joint, is_parallel_unless_held, is_within_limits }
-import ./lifter { Degrees, Lifter }
+import ./lifter { Lifter }
 
 pub fn is_through_floor(lifter: Lifter, pose: Pose) -> Bool {
   bones = skeleton(lifter, pose)
@@ -13,24 +13,23 @@ pub fn is_through_floor(lifter: Lifter, pose: Pose) -> Bool {
 
 // Returns a balanced pose with the thigh at this angle, or none if the limits and the floor leave
 // no such pose.
-pub fn pose_above_floor(lifter: Lifter, thigh: Angle) -> Pose? {
-  require -360 * degree <= thigh <= 360 * degree
+pub fn pose_above_floor(lifter: Lifter, thigh: Angle, most_shin: Angle = flat_shin) -> Pose? {
+  require -360 * degree <= thigh <= 360 * degree, 0 <= most_shin <= flat_shin
   claim never panics
   claim terminates
   claim if result is some(pose) { pose.thigh == thigh and is_fit_for_floor(lifter, pose) }
-  claim if result is none { is_too_deep(lifter, thigh) }
+  claim if result is none and most_shin == flat_shin { is_too_deep(lifter, thigh) }
 
   upright = Pose { shin: 0, thigh, back: 0 }
   proof more_lean_is_through_too(lifter, upright)
   if is_through_floor(lifter, upright) { return none }
 
   // Leaning the shin lowers the hip, so the floor holds the shin just as a stiffer ankle would.
-  room = last_passing(0, Joint.ankle.range(lifter), shin => {
-    not is_through_floor(lifter, Pose { ..upright, shin })
-  })
+  room =
+    last_passing(0, most_shin, shin => { not is_through_floor(lifter, Pose { ..upright, shin }) })
 
   proof more_lean_is_through_too(lifter, Pose { ..upright, shin: room + 1 })
-  pose = try balanced_pose(Lifter { ..lifter, ankle_deg: Degrees.units(room) }, thigh)
+  pose = try balanced_pose(lifter, thigh, room)
   proof body.lean_lowers_hip(lifter, pose, Pose { ..upright, shin: room })
   pose
 }
@@ -39,6 +38,7 @@ pub fn pose_above_floor(lifter: Lifter, thigh: Angle) -> Pose? {
 // and slide. With the knee never bent more than at the bottom, it lands last.
 pub fn landing_last(lifter: Lifter, pose: Pose, bottom: Pose) -> Pose {
   proved require is_fit_for_floor(lifter, pose) and is_within_limits(lifter, bottom)
+  proved require pose.thigh <= bottom.thigh
   claim never panics
   claim terminates
   claim result.thigh == pose.thigh and is_fit_for_floor(lifter, result)
@@ -47,7 +47,7 @@ pub fn landing_last(lifter: Lifter, pose: Pose, bottom: Pose) -> Pose {
   if Joint.knee.bend(pose) <= most_bend { return pose }
 
   // That there's always such a pose is only tested. Without one, the hip would just land early.
-  pose_above_floor(Lifter { ..lifter, knee_deg: Degrees.units(most_bend) }, pose.thigh) else pose
+  pose_above_floor(lifter, pose.thigh, most_bend - pose.thigh) else pose
 }
 
 // The rest is for claims.

@@ -2,45 +2,50 @@
 part of balance
 
 // Every joint leaves room for the least lean that keeps the knee and the hip from bending backward.
-spec fn has_room(lifter: Lifter, thigh: Angle) -> Bool {
+spec fn has_room(lifter: Lifter, thigh: Angle, most_shin: Angle) -> Bool {
   -thigh <= lifter.ankle_deg.units
-    and -thigh <= most_back_lean(lifter)
+    and max(0, -thigh) <= min(most_shin, most_back_lean(lifter))
     and thigh <= lifter.knee_deg.units
     and thigh <= lifter.hip_deg.units
 }
 
 // The search for a lean ends where the weight crosses the middle of the foot, or at either end.
-spec fn is_end_of_search(lifter: Lifter, thigh: Angle, lean: Angle) -> Bool {
-  has_room(lifter, thigh)
+spec fn is_end_of_search(lifter: Lifter, thigh: Angle, most_shin: Angle, lean: Angle) -> Bool {
+  has_room(lifter, thigh, most_shin)
     and max(0, -thigh) <= lean <= flat_back
-    and (lean == max(0, -thigh) or weight_offset(lifter, leaning_pose(lifter, thigh, lean)) <= 0.0)
+    and (lean == max(0, -thigh)
+      or weight_offset(lifter, leaning_pose(lifter, thigh, most_shin, lean)) <= 0.0)
     and (lean == flat_back
-      or not (weight_offset(lifter, leaning_pose(lifter, thigh, lean + 1)) <= 0.0))
+      or not (weight_offset(lifter, leaning_pose(lifter, thigh, most_shin, lean + 1)) <= 0.0))
 }
 
 // A crossing is always balanced, since one step moves the weight so little. So an unbalanced end is
 // too far forward with the least lean, or too far back with the most, and other poses are worse.
-proof fn search_misses_nothing(lifter: Lifter, thigh: Angle, lean: Angle) {
-  require is_end_of_search(lifter, thigh, lean)
+proof fn search_misses_nothing(lifter: Lifter, thigh: Angle, most_shin: Angle, lean: Angle) {
+  require is_end_of_search(lifter, thigh, most_shin, lean)
 
-  spec found = leaning_pose(lifter, thigh, lean)
-  claim is_balanced(lifter, found) or cannot_balance(lifter, thigh)
-  claim is_balanced(lifter, found) or is_out_of_reach(lifter, thigh)
-  claim lean == flat_back or weight_offset(lifter, most_lean(lifter, thigh)) > 0.0
+  spec found = leaning_pose(lifter, thigh, most_shin, lean)
+  claim is_balanced(lifter, found) or cannot_balance_held(lifter, thigh, most_shin)
+  claim is_balanced(lifter, found) or is_out_of_reach(lifter, thigh, most_shin)
+  claim lean == flat_back or weight_offset(lifter, most_lean(lifter, thigh, most_shin)) > 0.0
 
   body.lean_moves_weight_forward(lifter, found, found)
   if lean < flat_back {
-    body.one_step_moves_weight_little(lifter, leaning_pose(lifter, thigh, lean + 1), found)
+    body.one_step_moves_weight_little(
+      lifter,
+      leaning_pose(lifter, thigh, most_shin, lean + 1),
+      found,
+    )
     body.lean_moves_weight_forward(
       lifter,
-      leaning_pose(lifter, thigh, lean + 1),
-      most_lean(lifter, thigh),
+      leaning_pose(lifter, thigh, most_shin, lean + 1),
+      most_lean(lifter, thigh, most_shin),
     )
   }
 
   if weight_offset(lifter, found) > 0.2 {
     prove every pose: Pose {
-      if pose.thigh == thigh and is_within_limits(lifter, pose) {
+      if pose.thigh == thigh and pose.shin <= most_shin and is_within_limits(lifter, pose) {
         weight_offset(lifter, pose) > 0.2
       }
     } by {
@@ -48,7 +53,7 @@ proof fn search_misses_nothing(lifter: Lifter, thigh: Angle, lean: Angle) {
     }
   } else if weight_offset(lifter, found) < -0.2 {
     prove every pose: Pose {
-      if pose.thigh == thigh and is_within_limits(lifter, pose) {
+      if pose.thigh == thigh and pose.shin <= most_shin and is_within_limits(lifter, pose) {
         weight_offset(lifter, pose) < -0.2
       }
     } by {
@@ -66,8 +71,8 @@ pub proof fn a_joint_runs_out_first(lifter: Lifter, last: Pose) {
   claim any joint: Joint { has_run_out(lifter, last, joint) }
 
   spec lower = last.thigh + 1
-  if has_room(lifter, lower) {
-    spec upright = leaning_pose(lifter, lower, max(0, -lower))
+  if has_room(lifter, lower, flat_shin) {
+    spec upright = leaning_pose(lifter, lower, flat_shin, max(0, -lower))
     if lower <= 0 {
       body.lean_moves_weight_forward(lifter, upright, last)
     } else {
@@ -76,11 +81,11 @@ pub proof fn a_joint_runs_out_first(lifter: Lifter, last: Pose) {
 
     body.one_step_moves_weight_little(
       lifter,
-      most_lean(lifter, last.thigh),
-      most_lean(lifter, lower),
+      most_lean(lifter, last.thigh, flat_shin),
+      most_lean(lifter, lower, flat_shin),
     )
 
     // With all the lean in use, the ankle or the knee holds the shin.
-    prove last == most_lean(lifter, last.thigh)
+    prove last == most_lean(lifter, last.thigh, flat_shin)
   }
 }
