@@ -1,6 +1,6 @@
 // A lifter seen from the side: where a pose puts each joint, and where it puts the weight.
 //
-// Points are in centimeters from the floor under the middle of the foot. The lifter faces toward
+// Points are in centimeters from the floor under the middle of the sole. The lifter faces toward
 // positive x, and y is up.
 part proofs/body, proofs/shift, proofs/weight
 
@@ -21,7 +21,7 @@ pub fn in_degrees(angle: Angle) -> F64 { F64(angle) / F64(degree) }
 // foot, so it can't stretch a bone or lift a heel.
 pub data Pose { shin: Angle, thigh: Angle, back: Angle }
 
-// Where the ankle is, in foot lengths from the back of the heel and from the floor.
+// Where the ankle is, in foot lengths along the sole from the back of the heel, and square to it.
 const ankle_from_heel = 0.25
 const ankle_height = 0.28
 
@@ -32,7 +32,15 @@ pub table bar_place(position: BarPosition) -> Point {
   :front => vec2(0.1, 0.0)
 }
 
-pub data Skeleton { ankle: Point, knee: Point, hip: Point, shoulder: Point, bar: Point }
+pub data Skeleton {
+  heel: Point,
+  toe: Point,
+  ankle: Point,
+  knee: Point,
+  hip: Point,
+  shoulder: Point,
+  bar: Point,
+}
 
 // Returns a unit vector that leans this far forward of straight up.
 fn leaning(angle: Angle) -> Point {
@@ -40,19 +48,23 @@ fn leaning(angle: Angle) -> Point {
   vec2(radians.sin(), radians.cos())
 }
 
-pub fn ankle_of(lifter: Lifter) -> Point {
-  vec2(ankle_from_heel - 0.5, ankle_height) * lifter.foot_cm
+// The foot tips forward as one piece, with its toe on the floor. Returns a point of it that's this
+// many foot lengths along the sole from its middle, and this many above the sole, toward `up`.
+fn on_foot(lifter: Lifter, up: Point, along: F64, above: F64) -> Point {
+  vec2(along * up.y + above * up.x, (0.5 - along) * up.x + above * up.y) * lifter.foot_cm
 }
 
 pub fn skeleton(lifter: Lifter, pose: Pose) -> Skeleton {
-  ankle = ankle_of(lifter)
+  up = leaning(lifter.tilt())
+  (heel, toe) = (on_foot(lifter, up, -0.5, 0.0), on_foot(lifter, up, 0.5, 0.0))
+  ankle = on_foot(lifter, up, ankle_from_heel - 0.5, ankle_height)
   knee = ankle + leaning(pose.shin) * lifter.shin_cm
   hip = knee + leaning(-pose.thigh) * lifter.thigh_cm
   spine = leaning(pose.back) * lifter.torso_cm
   shoulder = hip + spine
   place = bar_place(lifter.bar_position)
   bar = shoulder + vec2(spine.y, -spine.x) * place.x + spine * place.y
-  Skeleton { ankle, knee, hip, shoulder, bar }
+  Skeleton { heel, toe, ankle, knee, hip, shoulder, bar }
 }
 
 pub data Load { kg: F64, center: Point }
@@ -93,8 +105,8 @@ fn load_above_knee(lifter: Lifter, bones: Skeleton) -> Load {
 
 fn whole_load(lifter: Lifter, bones: Skeleton) -> Load {
   shins = Part.shins.load(lifter, bones.ankle, bones.knee)
-  toe = vec2(lifter.foot_cm / 2.0, 0.0)
-  load_above_knee(lifter, bones).plus(shins).plus(Part.feet.load(lifter, -toe, toe))
+  feet = Part.feet.load(lifter, bones.heel, bones.toe)
+  load_above_knee(lifter, bones).plus(shins).plus(feet)
 }
 
 // Returns the combined center of weight, of the body and the bar.
@@ -106,7 +118,7 @@ pub fn center_of_weight(lifter: Lifter, pose: Pose) -> Point {
 pub fn weight_offset(lifter: Lifter, pose: Pose) -> F64 {
   // It's right to within rounding.
   claim if is_within_half_turn(pose) {
-    (result - plain_offset(lifter, sway_of(pose))).abs() <= 1e-9
+    (result - plain_offset(lifter, sway_of(lifter, pose))).abs() <= 1e-9
   } by {
     offset_is_plain(lifter, pose)
   }
@@ -120,13 +132,19 @@ pub spec fn is_within_half_turn(pose: Pose) -> Bool {
     and pose.back.abs() <= 180 * degree
 }
 
-// How far each bone carries what's above it forward, for each centimeter of its length, and how
-// much of the bar's setback is level.
-spec data Sway { shin: F64, thigh: F64, back: F64, setback: F64 }
+// How far the foot and each bone carry what's above them forward, for each centimeter of their
+// length, and how much of the bar's distance from the back is level.
+spec data Sway { foot: F64, shin: F64, thigh: F64, back: F64, setback: F64 }
 
-spec fn sway_of(pose: Pose) -> Sway {
-  back = leaning(pose.back)
-  Sway { shin: leaning(pose.shin).x, thigh: leaning(-pose.thigh).x, back: back.x, setback: back.y }
+spec fn sway_of(lifter: Lifter, pose: Pose) -> Sway {
+  (tilt, back) = (leaning(lifter.tilt()), leaning(pose.back))
+  Sway {
+    foot: -0.25 * tilt.y + 0.28 * tilt.x,
+    shin: leaning(pose.shin).x,
+    thigh: leaning(-pose.thigh).x,
+    back: back.x,
+    setback: back.y,
+  }
 }
 
 // The same offset as one formula, by how much weight each bone carries. It's for claims.
@@ -138,7 +156,7 @@ spec fn plain_offset(lifter: Lifter, sway: Sway) -> F64 {
     :front => sway.back + 0.1 * sway.setback
   }
 
-  moment = -0.25 * lifter.foot_cm * (0.971 * body + bar)
+  moment = lifter.foot_cm * sway.foot * (0.971 * body + bar)
     + lifter.shin_cm * sway.shin * ((0.878 + 0.093 * 0.567) * body + bar)
     + lifter.thigh_cm * sway.thigh * ((0.678 + 0.2 * 0.567) * body + bar)
     + lifter.torso_cm * sway.back * (0.497 * 0.5 + 0.1 * 0.8 + 0.081 * 1.3) * body

@@ -33,6 +33,21 @@ test "a low bar is further down the back, and a front bar is square to it" {
   expect is_at(skeleton(front, flat).bar, 44.0, 85.72)
 }
 
+// The sole of 24 cm rises 4.8 cm, so its tilt has a sine of 0.2 and a cosine of 0.98.
+test "a wedge tips the foot and its ankle as one piece" {
+  lifter = Lifter { ..average, heel_mm: 48 }
+  expect lifter.tilt() == 1154
+
+  bones = skeleton(lifter, Pose { shin: 0, thigh: 0, back: 0 })
+  for (point, x, y) in [
+    (bones.heel, -11.758, 4.8),
+    (bones.toe, 11.758, 0.0),
+    (bones.ankle, -4.535, 10.184),
+  ] {
+    expect (point - vec2(x, y)).length() < 0.002
+  }
+}
+
 test "bones keep their length, and the foot stays put" (
   lifter: Lifter,
   shin: AnyAngle,

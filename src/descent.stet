@@ -49,7 +49,7 @@ fn standing_pose(lifter: Lifter) -> Pose? {
     every thigh in -90 * degree..=0 { cannot_balance(lifter, thigh) }
   }
 
-  for thigh in -Joint.ankle.range(lifter)..=0 {
+  for thigh in -Joint.ankle.room(lifter, 0)..=0 {
     if balanced_pose(lifter, thigh) is some(pose) { return pose }
   }
 
@@ -65,7 +65,7 @@ fn limiting_joint(lifter: Lifter, bottom: Pose) -> Joint {
   claim is_the_one_to_name(lifter, bottom, result)
 
   // Under a front bar the hip can have the least room, and yet not have used it.
-  run_out = [Joint.knee, :hip, :ankle].filter(one => one.bend(bottom) == one.range(lifter))
+  run_out = [Joint.knee, :hip, :ankle].filter(one => one.bend(lifter, bottom) == one.range(lifter))
   run_out.min_by(one => one.room(lifter, bottom.thigh)) else panic("a joint has run out")
 }
 

@@ -1,6 +1,6 @@
 import ./body { skeleton }
 import ./lifter { BarPosition, Degrees }
-import ./samples { Person, average, model_can_balance, model_hip_height, model_offset }
+import ./samples { Person, average, model_can_balance, model_hip_height, model_offset, model_tilt }
 
 fn with_ranges(ankle: Degrees, knee: Degrees, hip: Degrees) -> Lifter {
   Lifter { ..average, ankle_deg: ankle, knee_deg: knee, hip_deg: hip }
@@ -37,13 +37,16 @@ test "a hip that a front bar keeps from running out isn't named, though it has t
   leggy = Lifter { ..with_ranges(50, 170, 100), thigh_cm: 62.0, torso_cm: 36.0 }
   squat = descend(Lifter { ..leggy, bar_position: :front })
   bottom = squat.bottom()
-  expect bottom.back == 45 * degree and Joint.hip.bend(bottom) < 100 * degree
+  expect bottom.back == 45 * degree and Joint.hip.bend(leggy, bottom) < 100 * degree
   expect Joint.hip.room(leggy, bottom.thigh) < bottom.shin
   expect squat.limit == :joint(:ankle)
 }
 
 test "someone whose front bar tips them forward even when upright is refused" {
-  top_heavy = Lifter { ..average, torso_cm: 70.0, foot_cm: 18.0, bar_kg: 300.0 }
+  top_heavy = each(
+    Lifter { ..average, torso_cm: 70.0, foot_cm: 18.0, bar_kg: 300.0 },
+    Lifter { ..average, torso_cm: 59.0, bar_kg: 296.0, heel_mm: 50 },
+  )
   expect descend(Lifter { ..top_heavy, bar_position: :front }) fails CannotStand { name: "Avery" }
 }
 
@@ -63,6 +66,20 @@ test "freer knees cost no depth, though the hip then comes down to the floor" {
   (before, after) = (descend(stiffer), descend(Lifter { ..stiffer, knee_deg: 160 }))
   expect before.limit == :joint(:knee) and after.limit == :floor
   expect after.bottom().thigh > before.bottom().thigh
+}
+
+test "the floor can hold a shin more upright than its wedge's tilt" {
+  lifter = Lifter {
+    ..with_ranges(60, 180, 180),
+    shin_cm: 30.0,
+    thigh_cm: 31.0,
+    torso_cm: 60.0,
+    heel_mm: 50,
+  }
+
+  squat = descend(lifter)
+  expect squat.limit == :floor and Joint.ankle.bend(lifter, squat.bottom()) < 0
+  expect_sound(squat)
 }
 
 test "a back that has come level leans no further, though the hip has room" {
@@ -93,18 +110,18 @@ fn expect_landing_last(squat: Squat) {
   expect height < 0.04
 
   // Folded flat, equal bones put the hip on the ankle itself, and rounding may keep it a step away.
-  last_bend = Joint.knee.bend(bottom)
+  last_bend = Joint.knee.bend(lifter, bottom)
   least_bend = min(last_bend, 180 * degree - 1)
   for pose in squat.poses {
     expect model_hip_height(lifter, pose) >= height - 1e-9
     expect pose.shin >= pose.back
-      or pose.shin == Joint.ankle.range(lifter)
-      or least_bend <= Joint.knee.bend(pose) <= last_bend
+      or pose.shin == Joint.ankle.range(lifter) + model_tilt(lifter)
+      or least_bend <= Joint.knee.bend(lifter, pose) <= last_bend
   }
 }
 
 fn expect_sound(squat: Squat) {
-  expect Joint.knee.bend(squat.standing()) == 0
+  expect Joint.knee.bend(squat.lifter, squat.standing()) == 0
   expect squat.poses.all(pose => model_offset(squat.lifter, pose).abs() <= 0.2 + 1e-9)
 
   height = model_hip_height(squat.lifter, squat.bottom())
@@ -115,14 +132,26 @@ fn expect_sound(squat: Squat) {
   }
 }
 
+test "a person is refused just if they're top-heavy" (person: Person) {
+  is_refused = {
+    _ = descend(person.lifter())
+    false
+  } catch _ {
+    true
+  }
+
+  expect is_refused == person.is_top_heavy()
+}
+
 test "any person starts straight, stays balanced and can go no lower" (person: Person) {
+  if person.is_top_heavy() { return }
   expect_sound(descend(person.lifter()))
 }
 
 fn expect_sound_or_unable_to_stand(lifter: Lifter) {
   squat = descend(lifter) catch _ {
     expect not model_can_balance(lifter, 0)
-    expect not model_can_balance(lifter, -Joint.ankle.range(lifter))
+    expect not model_can_balance(lifter, -Joint.ankle.range(lifter) - model_tilt(lifter))
     return
   }
 
@@ -134,6 +163,7 @@ test "so does any lifter that the ranges allow, unless they can't stand" (lifter
 }
 
 test "loosening the joint that's named lets a person go deeper" (person: Person) {
+  if person.is_top_heavy() { return }
   squat = descend(person.lifter())
   :joint(joint) = squat.limit else return
 
@@ -150,41 +180,66 @@ test "loosening the joint that's named lets a person go deeper" (person: Person)
 
 // A Person's own joints seldom let them down to the floor, and these do if the thigh is the longer.
 fn Person.supple(self) -> Lifter {
-  Lifter { ..@lifter(), ankle_deg: 90, knee_deg: 180, hip_deg: 180 }
+  ankle_deg = Degrees.units(90 * degree - model_tilt(@lifter()))
+  Lifter { ..@lifter(), ankle_deg, knee_deg: 180, hip_deg: 180 }
 }
 
 test "a very supple person stays balanced, and doesn't land before the bottom" (person: Person) {
+  if person.is_top_heavy() { return }
   expect_sound(descend(person.supple()))
 }
 
 test "a stiffer joint never gives a very supple person more depth" (person: Person) {
+  if person.is_top_heavy() { return }
   supple = person.supple()
   bottom = descend(supple).bottom()
 
   // Each joint in turn is held to a little less than it would bend.
-  [ankle, knee, hip] = Joint.all.map(joint => Degrees.units(max(joint.bend(bottom) - degree, 0)))
-    else panic("there are three joints")
+  [ankle, knee, hip] = Joint.all.map(
+    joint => Degrees.units(max(joint.bend(supple, bottom) - degree, 0))
+  ) else panic("there are three joints")
   expect descend(Lifter { ..supple, ankle_deg: ankle }).bottom().thigh <= bottom.thigh
   expect descend(Lifter { ..supple, knee_deg: knee }).bottom().thigh <= bottom.thigh
   expect descend(Lifter { ..supple, hip_deg: hip }).bottom().thigh <= bottom.thigh
 }
 
 // The solver's steps are coarsest with the longest bones, so these are the hardest to balance.
-test "every corner of the allowed sizes is solved" {
-  set_time_limit(120s)
-
+fn expect_corners_solved(bar_position: BarPosition, is_on_wedge: Bool) {
   (body_kg, bar_kg) = each((1.0, 1000.0), (1000.0, 0.0))
   (ankle, knee, hip) = each((90, 180, 180), (90, 90, 180), (90, 180, 90), (5, 180, 180))
+  (foot_cm, highest_heel) = each((5.0, 16), (200.0, 50))
   lifter = Lifter {
-    ..with_ranges(Degrees.units(ankle * 100), Degrees.units(knee * 100), Degrees.units(hip * 100)),
+    ..with_ranges(0, Degrees.units(knee * 100), Degrees.units(hip * 100)),
     shin_cm: each(5.0, 200.0),
     thigh_cm: each(5.0, 200.0),
     torso_cm: each(5.0, 200.0),
-    foot_cm: each(5.0, 200.0),
+    foot_cm,
     body_kg,
     bar_kg,
-    bar_position: each(BarPosition.all),
+    heel_mm: if is_on_wedge { highest_heel } else { 0 },
+    bar_position,
   }
 
-  expect_sound_or_unable_to_stand(lifter)
+  ankle_deg = Degrees.units(min(ankle * degree, 90 * degree - model_tilt(lifter)))
+  expect_sound_or_unable_to_stand(Lifter { ..lifter, ankle_deg })
+}
+
+test "every corner of the allowed sizes is solved" {
+  set_time_limit(120s)
+  expect_corners_solved(:high, false)
+}
+
+test "so is every corner with a low bar" {
+  set_time_limit(120s)
+  expect_corners_solved(:low, false)
+}
+
+test "so is every corner with a front bar" {
+  set_time_limit(120s)
+  expect_corners_solved(:front, false)
+}
+
+test "so is every corner on the highest wedge" {
+  set_time_limit(120s)
+  expect_corners_solved(:front, true)
 }

@@ -2,10 +2,10 @@
 //
 // Each bone is drawn once, upright and at its true length, inside a group that turns about the
 // joint below it. Only those turns are animated, so the bones keep their length and the foot stays
-// flat even between frames, where a viewer that blended the joints' positions would shorten them.
+// put even between frames, where a viewer that blended the joints' positions would shorten them.
 import markup
 import vectors { vec2 }
-import ./body { ankle_of, bar_place, in_degrees }
+import ./body { Point, bar_place, in_degrees, skeleton }
 import ./descent { Squat }
 import ./joints { Joint }
 import ./lifter { Lifter }
@@ -29,6 +29,12 @@ fn bone_length(lifter: Lifter, joint: Joint) -> F64 {
   }
 }
 
+// Puts the content's origin at a point of the foot, and tips it as the foot is tipped.
+fn tipped(lifter: Lifter, origin: Point, content: Html) -> Html {
+  turn = number(-in_degrees(lifter.tilt()))
+  "<g transform='translate({pair(origin)})'><g transform='rotate({turn})'>{content}</g></g>"
+}
+
 // Chains what `draw` gives for the bone above each joint, with `top` at the shoulder.
 fn jointed(squat: Squat, top: Html, draw: fn(Joint) -> Html) -> Html {
   var chain = top
@@ -39,11 +45,11 @@ fn jointed(squat: Squat, top: Html, draw: fn(Joint) -> Html) -> Html {
     direction = if joint is :knee { 1.0 } else { -1.0 }
     chain = rotating(
       "{draw(joint)}\n<g transform='translate(0 {length})'>{chain}</g>",
-      frame => direction * in_degrees(joint.bend(pose_at(squat, frame))),
+      frame => direction * in_degrees(joint.bend(squat.lifter, pose_at(squat, frame))),
     )
   }
 
-  "<g transform='translate({pair(ankle_of(squat.lifter))})'>{chain}</g>"
+  tipped(squat.lifter, skeleton(squat.lifter, squat.standing()).ankle, chain)
 }
 
 // A shape that tapers from a circle around the joint to a circle at the bone's far end.
@@ -64,7 +70,11 @@ fn flesh(lifter: Lifter, joint: Joint) -> Html {
 }
 
 fn ring_opacity(squat: Squat, joint: Joint, frame: Frame) -> F64 {
-  if joint.bend(pose_at(squat, frame)) == joint.range(squat.lifter) { 1.0 } else { 0.0 }
+  if joint.bend(squat.lifter, pose_at(squat, frame)) == joint.range(squat.lifter) {
+    1.0
+  } else {
+    0.0
+  }
 }
 
 // A joint has a ring while it's at its limit, which is bold if it's the one that limits the depth.
@@ -104,11 +114,24 @@ fn barbell(lifter: Lifter) -> Html {
   "<circle class='plate' cx='{x}' cy='{y}' r='{number(19.0 * girth(lifter))}'/>{sleeve}"
 }
 
+fn foot_on_wedge(squat: Squat) -> Html {
+  lifter = squat.lifter
+  bones = skeleton(lifter, squat.standing())
+  shape: Html = """
+    <path class='foot' transform='scale({number(lifter.foot_cm)})'
+      d='M-.5 0H.5Q.52 .13 .32 .15L-.1 .33H-.44Q-.53 .15 -.5 0Z'/>
+    """
+  foot = tipped(lifter, bones.heel.mix(bones.toe, 0.5), shape)
+  if lifter.heel_mm == 0 { return foot }
+
+  corners = [bones.toe, bones.heel, vec2(bones.heel.x, 0.0)].map(corner => pair(corner))
+  "<polygon class='wedge' points='{corners.join(" ")}'/>{foot}"
+}
+
 pub fn figure(squat: Squat) -> Html {
   lifter = squat.lifter
   """
-    <path class='foot' transform='scale({number(lifter.foot_cm)})'
-      d='M-.5 0H.5Q.52 .13 .32 .15L-.1 .33H-.44Q-.53 .15 -.5 0Z'/>
+    {foot_on_wedge(squat)}
     {jointed(squat, head_and_arm(lifter), joint => flesh(lifter, joint))}
     {jointed(squat, barbell(lifter), joint => bone(squat, joint))}
     """

@@ -43,8 +43,8 @@ pub fn landing_last(lifter: Lifter, pose: Pose, bottom: Pose) -> Pose {
   claim terminates
   claim result.thigh == pose.thigh and is_fit_for_floor(lifter, result)
 
-  most_bend = Joint.knee.bend(bottom)
-  if Joint.knee.bend(pose) <= most_bend { return pose }
+  most_bend = Joint.knee.bend(lifter, bottom)
+  if Joint.knee.bend(lifter, pose) <= most_bend { return pose }
 
   // That there's always such a pose is only tested. Without one, the hip would just land early.
   pose_above_floor(lifter, pose.thigh, most_bend - pose.thigh) else pose

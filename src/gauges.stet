@@ -32,12 +32,14 @@ fn gauge(row: Int, style: Literal, label: Str, reading: Str, fill: fn(Frame) -> 
     """
 }
 
-// It shows how much of the joint's range is used, so one that can't bend at all is always full.
+// It shows how much of the joint's range is used, so it's full at the limit even if that's 0. On a
+// wedge the ankle's bend can be negative, which uses none.
 fn bend_gauge(row: Int, squat: Squat, joint: Joint) -> Html {
   range = joint.range(squat.lifter)
   style: Literal = if squat.limit == :joint(joint) { "limiting" } else { "bend" }
   gauge(row, style, "{joint.name} bend", bend_text(squat, joint), frame => {
-    if range == 0 { 1.0 } else { F64(joint.bend(pose_at(squat, frame))) / F64(range) }
+    bend = joint.bend(squat.lifter, pose_at(squat, frame))
+    if bend == range { 1.0 } else if bend < 0 { 0.0 } else { F64(bend) / F64(range) }
   })
 }
 

@@ -4,9 +4,9 @@ import ./lifter { Degrees, Lifter }
 
 pub type Joint = ankle | knee | hip
 
-pub fn Joint.bend(self, pose: Pose) -> Angle {
+pub fn Joint.bend(self, lifter: Lifter, pose: Pose) -> Angle {
   match self {
-    :ankle => pose.shin
+    :ankle => pose.shin - lifter.tilt()
     :knee => pose.shin + pose.thigh
     :hip => pose.thigh + pose.back
   }
@@ -23,7 +23,7 @@ pub fn Joint.range(self, lifter: Lifter) -> Angle {
 // Returns how far this joint lets its bone lean forward when the thigh is at this angle. The ankle
 // and the knee hold the shin, and the hip holds the back.
 pub fn Joint.room(self, lifter: Lifter, thigh: Angle) -> Angle {
-  @range(lifter) - @bend(Pose { shin: 0, thigh, back: 0 })
+  @range(lifter) - @bend(lifter, Pose { shin: 0, thigh, back: 0 })
 }
 
 // The rest is for claims, so it's spelled out and shares nothing with the methods above.
@@ -31,10 +31,11 @@ pub fn Joint.room(self, lifter: Lifter, thigh: Angle) -> Angle {
 // The code and the claims both take a limit's units as an Angle, so the two have to count alike.
 claim Degrees.units(degree) == 1
 
-// No joint is past its limit or bent backward, and the back is between upright and level, or within
-// 45 degrees of upright under a front bar.
+// No joint is past its limit, the knee and the hip don't bend backward, and the shin doesn't lean
+// backward. The back is between upright and level, or within 45 degrees of upright under a front
+// bar.
 pub spec fn is_within_limits(lifter: Lifter, pose: Pose) -> Bool {
-  0 <= pose.shin <= lifter.ankle_deg.units
+  0 <= pose.shin <= lifter.tilt() + lifter.ankle_deg.units
     and 0 <= pose.shin + pose.thigh <= lifter.knee_deg.units
     and 0 <= pose.thigh + pose.back <= lifter.hip_deg.units
     and 0 <= pose.back <= 90 * degree
@@ -43,7 +44,7 @@ pub spec fn is_within_limits(lifter: Lifter, pose: Pose) -> Bool {
 
 pub spec fn has_run_out(lifter: Lifter, pose: Pose, joint: Joint) -> Bool {
   match joint {
-    :ankle => pose.shin == lifter.ankle_deg.units
+    :ankle => pose.shin - lifter.tilt() == lifter.ankle_deg.units
     :knee => pose.shin + pose.thigh == lifter.knee_deg.units
     :hip => pose.thigh + pose.back == lifter.hip_deg.units
   }

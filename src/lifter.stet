@@ -18,6 +18,9 @@ fn is_name(text: Str) -> Bool {
   not unicode.trim(text).is_empty() and not text.chars.any(c => c.is_unsafe_to_print())
 }
 
+pub type HeelHeight = Int where 0 <= it <= highest_heel_mm, "must be 0 to 50 mm"
+pub const highest_heel_mm = 50
+
 pub type BarPosition = high | low | front
 
 // Lengths run from joint to joint, and each bend is measured from standing straight.
@@ -32,17 +35,53 @@ pub data Lifter {
   ankle_deg: AnkleRange,
   knee_deg: HingeRange,
   hip_deg: HingeRange,
+  heel_mm: HeelHeight = 0,
   bar_position: BarPosition = :high,
+} where wedge_tilt(heel_mm, foot_cm) is some(tilt) and tilt + ankle_deg.units <= 9000
+
+// In hundredths of a degree, up to that of a heel a third as high as the foot is long.
+pub type Tilt = Int where 0 <= it <= 1947
+
+// Returns how far a wedge tips the foot forward, or none if it's over a third of the foot's length.
+fn wedge_tilt(heel_mm: HeelHeight, foot_cm: Length) -> Tilt? {
+  if heel_mm == 0 { return 0 }  // The solver asks for every pose that it tries.
+
+  // Dividing last keeps a heel of exactly a third from rounding over it.
+  if F64(3 * heel_mm) / 10.0 > foot_cm { return none }
+  ((F64(heel_mm) / 10.0 / foot_cm).asin().to_degrees() * 100.0).round().to_int(0, 1947)
+}
+
+pub fn Lifter.tilt(self) -> Tilt {
+  wedge_tilt(@heel_mm, @foot_cm) else panic("a lifter's heel fits their foot")
+}
+
+pub type BadHeel = too_high(name: Text) | too_steep(name: Text)
+
+pub BadHeel is Shown {
+  fn text(self) -> Text {
+    match self {
+      :too_high(name) => "{name} has a heel_mm of over a third of the foot's length"
+      :too_steep(name) => "{name} has a heel_mm whose tilt plus ankle_deg is over 90 degrees"
+    }
+  }
+}
+
+// Returns the lifter with this heel and this range at the ankle, which have to suit each other.
+pub fn Lifter.with_footing(self, heel_mm: HeelHeight, ankle_deg: AnkleRange) -> Lifter {
+  tilt = wedge_tilt(heel_mm, @foot_cm) else fail BadHeel.too_high(@name)
+  if tilt + ankle_deg.units > 9000 { fail BadHeel.too_steep(@name) }
+  Lifter { ..self, heel_mm, ankle_deg }
 }
 
 // A blank cell doesn't take a field's default, so the setup is read beside the rest.
-data Row { lifter: Flat<Lifter>, bar_position: BarPosition? }
+data Row { lifter: Flat<Lifter>, heel_mm: HeelHeight?, bar_position: BarPosition? }
 
 Row is csv.Csv
-Lifter is csv.Csv { skip bar_position }
+Lifter is csv.Csv { skip heel_mm, bar_position }
 
 fn Row.with_setup(self) -> Lifter {
-  Lifter { ..@lifter.value, bar_position: @bar_position else :high }
+  lifter = Lifter { ..@lifter.value, bar_position: @bar_position else :high }
+  lifter.with_footing(@heel_mm else 0, lifter.ankle_deg)
 }
 
 pub data NoLifters {}
@@ -54,7 +93,7 @@ pub NoLifters is Shown {
 pub fn read_lifters(text: Str) -> List<Lifter> {
   claim if succeeds { result.size > 0 }
 
-  options = csv.RecordOptions { allow_missing: ["bar_position"], trim_cells: true }
+  options = csv.RecordOptions { allow_missing: ["heel_mm", "bar_position"], trim_cells: true }
   rows = csv.decode<Row>(text, ',', options)
   if rows.is_empty() { fail NoLifters {} }
   rows.map(row => row.with_setup())

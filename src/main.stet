@@ -11,7 +11,7 @@ import ./report { summary }
 data Options {
   // a row for each lifter, below the header
   // name,shin_cm,thigh_cm,torso_cm,foot_cm,body_kg,bar_kg,ankle_deg,knee_deg,hip_deg
-  // to which you may add bar_position (high, low or front)
+  // to which you may add heel_mm (0 to 50) and bar_position (high, low or front)
   lifters: cli.File,
   out: cli.File?,  // where to save the animation, in place of squat.svg
 }

@@ -13,7 +13,7 @@ fn with_team(rows: [Str], scene: fn()) {
 
 // The same, for rows that end with a setup.
 fn with_setups(rows: [Str], scene: fn()) {
-  team = "{header},bar_position\n{rows.join("\n")}\n"
+  team = "{header},heel_mm,bar_position\n{rows.join("\n")}\n"
   scenarios.run(main, autostart: false, files: [("team.csv", team)], scene)
 }
 
@@ -48,7 +48,7 @@ test "each lifter is reported, in the file's order" with scenarios {
 }
 
 test "a setup that isn't the default follows the name" with scenarios {
-  with_setups(["{ben},", "{ben},low", "{ben},front"], () => {
+  with_setups(["{ben},,", "{ben},20,", "{ben},,low", "{ben},0,front", "{ben},20,low"], () => {
     expect run_command("team.csv") == CommandResult { stdout: ben_in_each_setup }
   })
 }
@@ -60,6 +60,13 @@ const ben_in_each_setup = """
     hip            135° of 135°    ran out too
     hip leverage   31 cm, 382 N·m
     knee leverage  18 cm, 247 N·m
+
+  Ben (20 mm heel) is limited by the ankle: stops 3° above parallel, back leans 48°
+    ankle          36° of 36°      <- the limit
+    knee           127.7° of 145°
+    hip            135° of 135°    ran out too
+    hip leverage   28 cm, 345 N·m
+    knee leverage  21 cm, 291 N·m
 
   Ben (low bar) is limited by the ankle: stops 15° above parallel, back leans 60°
     ankle          36° of 36°      <- the limit
@@ -75,17 +82,38 @@ const ben_in_each_setup = """
     hip leverage   30 cm, 378 N·m
     knee leverage  18 cm, 247 N·m
 
+  Ben (low bar, 20 mm heel) is limited by the ankle: stops 9° above parallel, back leans 54°
+    ankle          36° of 36°      <- the limit
+    knee           121.5° of 145°
+    hip            135° of 135°    ran out too
+    hip leverage   27 cm, 338 N·m
+    knee leverage  21 cm, 291 N·m
+
   """
 
 test "a bad setup is refused" with scenarios {
   (row, message) = each(
     (
-      "{ben},overhead",
+      "{ben},0,overhead",
       "bar_position: must be one of the allowed values (high, low, front), on line 3",
     ),
-    ("{ben},Low", "bar_position: must be one of the allowed values (high, low, front), on line 3"),
+    (
+      "{ben},0,Low",
+      "bar_position: must be one of the allowed values (high, low, front), on line 3",
+    ),
+    ("{ben},51,", "heel_mm: must be 0 to 50 mm, on line 3"),
+    ("{ben},-1,", "heel_mm: must be 0 to 50 mm, on line 3"),
+    ("{ben},2.5,", "heel_mm: must be a whole number, on line 3"),
+    (
+      "Kit,20,21,26,14,18,0,40,150,140,47,high",
+      "Kit has a heel_mm of over a third of the foot's length",
+    ),
+    (
+      "Cy,40,48,46,25,70,80,85.42,145,135,20,",
+      "Cy has a heel_mm whose tilt plus ankle_deg is over 90 degrees",
+    ),
   )
-  with_setups(["{ana},high", row], () => {
+  with_setups(["{ana},0,high", row], () => {
     expect run_command("team.csv") == CommandResult { exit_code: 1, stderr: "squat: {message}\n" }
     expect read_file("squat.svg") is none
   })

@@ -9,11 +9,15 @@ fn whole(number: F64) -> Int {
   number.round().to_int() else panic("a lifter's ranges are finite")
 }
 
-fn degrees_text(angle: Angle) -> Text { "{in_degrees(angle).round_to(1)}°" }
+// Adding 0 turns -0 into 0.
+fn degrees_text(angle: Angle) -> Text { "{in_degrees(angle).round_to(1) + 0.0}°" }
 
 // Returns the parts of the setup that aren't the default, or none if it all is.
 pub fn setup_text(lifter: Lifter) -> Text? {
-  if lifter.bar_position is :high { none } else { "{lifter.bar_position.name} bar" }
+  var parts = List<Text>()
+  if lifter.bar_position is not :high { parts.push("{lifter.bar_position.name} bar") }
+  if lifter.heel_mm > 0 { parts.push("{lifter.heel_mm} mm heel") }
+  if parts.is_empty() { none } else { parts.join(", ") }
 }
 
 pub fn depth_text(squat: Squat) -> Text {
@@ -32,7 +36,7 @@ pub fn limit_text(squat: Squat) -> Text {
 pub fn lean_text(squat: Squat) -> Text { "back leans {whole(in_degrees(squat.bottom().back))}°" }
 
 pub fn bend_text(squat: Squat, joint: Joint) -> Text {
-  "{degrees_text(joint.bend(squat.bottom()))} of {degrees_text(joint.range(squat.lifter))}"
+  "{degrees_text(joint.bend(squat.lifter, squat.bottom()))} of {degrees_text(joint.range(squat.lifter))}"
 }
 
 pub fn lever_text(lever: Lever) -> Text {
@@ -41,7 +45,11 @@ pub fn lever_text(lever: Lever) -> Text {
 
 fn joint_remark(squat: Squat, joint: Joint) -> Str {
   if squat.limit == :joint(joint) { return "<- the limit" }
-  if joint.bend(squat.bottom()) == joint.range(squat.lifter) { "ran out too" } else { "" }
+  if joint.bend(squat.lifter, squat.bottom()) == joint.range(squat.lifter) {
+    "ran out too"
+  } else {
+    ""
+  }
 }
 
 pub fn summary(squat: Squat) -> Text {

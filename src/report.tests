@@ -21,3 +21,7 @@ test "a tiny negative lever doesn't print as -0" {
   lever = hip_lever(Lifter { ..average, bar_kg: 0.1 }, body.Pose { shin: 0, thigh: 0, back: 0 })
   expect lever.arm_cm < 0.0 and lever_text(lever) == "0 cm, 0 N·m"
 }
+
+test "nor does a tiny negative bend" {
+  expect degrees_text(-3) == "0°" and degrees_text(-1109) == "-11.1°"
+}

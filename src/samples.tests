@@ -1,6 +1,6 @@
 // Lifters for the tests, and a plain model of their balance.
 import ./body { Pose }
-import ./lifter { BarPosition, Degrees, Lifter }
+import ./lifter { BarPosition, Degrees, HeelHeight, Lifter }
 
 pub const average = Lifter {
   name: "Avery",
@@ -15,6 +15,13 @@ pub const average = Lifter {
   hip_deg: 135,
 }
 
+// Returns the wedge's tilt, in hundredths of a degree.
+pub fn model_tilt(lifter: Lifter) -> Int {
+  rise = F64(lifter.heel_mm) / 10.0
+  run = (lifter.foot_cm * lifter.foot_cm - rise * rise).sqrt()
+  (rise.atan2(run).to_degrees() * 100.0).round().to_int() else panic("it's an angle")
+}
+
 // Returns how far the weight is ahead of the middle of the foot, in centimeters. It calls nothing
 // of the program's, and works the other way round: by how much weight each bone carries sideways.
 pub fn model_offset(lifter: Lifter, pose: Pose) -> F64 {
@@ -24,7 +31,8 @@ pub fn model_offset(lifter: Lifter, pose: Pose) -> F64 {
   (body, bar) = (lifter.body_kg, lifter.bar_kg)
   bar_height = if lifter.bar_position is :low { 0.85 } else { 1.0 }
   bar_ahead = if lifter.bar_position is :front { 0.1 } else { -0.1 }
-  moment = -0.25 * lifter.foot_cm * (0.971 * body + bar)
+  tilt = (F64(model_tilt(lifter)) / 100.0).to_radians()
+  moment = (0.28 * tilt.sin() - 0.25 * tilt.cos()) * lifter.foot_cm * (0.971 * body + bar)
     + lifter.shin_cm * shin.sin() * ((0.878 + 0.093 * 0.567) * body + bar)
     - lifter.thigh_cm * thigh.sin() * ((0.678 + 0.2 * 0.567) * body + bar)
     + lifter.torso_cm * back.sin() * ((0.497 * 0.5 + 0.1 * 0.8 + 0.081 * 1.3) * body)
@@ -42,7 +50,7 @@ pub fn model_hip_height(lifter: Lifter, pose: Pose) -> F64 {
 // themselves. The weight moves smoothly, so if it can be on each side, it can be balanced.
 pub fn model_can_balance(lifter: Lifter, thigh: Int) -> Bool {
   low = max(0, -thigh)
-  shin_high = min(lifter.ankle_deg.units, lifter.knee_deg.units - thigh)
+  shin_high = min(lifter.ankle_deg.units + model_tilt(lifter), lifter.knee_deg.units - thigh)
   back_cap = if lifter.bar_position is :front { 4500 } else { 9000 }
   back_high = min(back_cap, lifter.hip_deg.units - thigh)
   if shin_high < low or back_high < low { return false }
@@ -69,6 +77,7 @@ pub data Person {
   ankle: Ankle,
   knee: Hinge,
   hip: Hinge,
+  heel_mm: HeelHeight,
   bar_position: BarPosition,
 }
 
@@ -87,6 +96,13 @@ pub fn Person.lifter(self) -> Lifter {
     ankle_deg: Degrees.units(@ankle * 100),
     knee_deg: Degrees.units(@knee * 100),
     hip_deg: Degrees.units(@hip * 100),
+    heel_mm: @heel_mm,
     bar_position: @bar_position,
   }
+}
+
+// A heavy front bar on a high wedge can put the weight too far forward even when they stand
+// upright.
+pub fn Person.is_top_heavy(self) -> Bool {
+  model_offset(@lifter(), Pose { shin: 0, thigh: 0, back: 0 }) > 0.2
 }

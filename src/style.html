@@ -13,6 +13,7 @@ text { font: 14px Helvetica, Arial, sans-serif; fill: #2b2f36; text-anchor: midd
 .floor { stroke: #2b2f36; stroke-width: 2 }
 .flesh { fill: currentColor }
 .foot, .bar, .eye { fill: #2b2f36 }
+.wedge { fill: #c98f4e }
 .arm { fill: none; stroke: currentColor; stroke-width: 5.6; stroke-linecap: round; stroke-linejoin: round }
 .arm.edge { stroke: #2b2f36; stroke-opacity: .3; stroke-width: 7 }
 .plate { fill: #2b2f36; fill-opacity: .1; stroke: #2b2f36; stroke-opacity: .5; stroke-width: .8 }

@@ -10,8 +10,9 @@ from functools import cache
 
 Lifter = namedtuple(
     "Lifter",
-    "name shin_cm thigh_cm torso_cm foot_cm body_kg bar_kg ankle_deg knee_deg hip_deg bar_position",
-    defaults=["high"])
+    "name shin_cm thigh_cm torso_cm foot_cm body_kg bar_kg ankle_deg knee_deg hip_deg "
+    "heel_mm bar_position",
+    defaults=[0, "high"])
 STUCK = Lifter("Can't go down", 40, 44, 50, 24, 80, 100, 0, 0, 135)
 
 # Each lifter, and what stops them.
@@ -25,8 +26,13 @@ TEAM = {
     Lifter("Fused ankles", 40, 20.5, 50, 24, 80, 102.5, 0, 89.72, 180): "knee",
     Lifter("Three-way tie", 40, 44, 50, 24, 80, 100, 35.35, 100, 100): "knee",
     STUCK: "knee",
-    Lifter("Low bar", 40, 48, 46, 25, 70, 80, 36, 145, 135, "low"): "ankle",
-    Lifter("Front bar", 40, 48, 46, 25, 70, 80, 36, 145, 135, "front"): "ankle",
+    Lifter("Low bar", 40, 48, 46, 25, 70, 80, 36, 145, 135, 0, "low"): "ankle",
+    Lifter("Front bar", 40, 48, 46, 25, 70, 80, 36, 145, 135, 0, "front"): "ankle",
+    Lifter("Shoes", 40, 48, 46, 25, 70, 80, 36, 145, 135, 20): "ankle",
+    Lifter("Shoes and front bar", 44, 40, 52, 26, 75, 100, 48, 150, 140, 25, "front"): "hip",
+    Lifter("Ankle bent back", 41, 43, 50, 26, 66, 20, 30, 20, 120, 50): "knee",
+    Lifter("Fused on a wedge", 40, 44, 50, 24, 80, 100, 0, 145, 135, 45, "low"): "ankle",
+    Lifter("Floor on a wedge", 30, 55, 50, 24, 80, 100, 60, 180, 180, 50, "front"): "floor",
 }
 SVG = "{http://www.w3.org/2000/svg}"
 
@@ -108,10 +114,21 @@ def joints(stage, time):
     return [start for start, _ in bones] + [bones[2][1], origin + unit * middle]
 
 
+def tilt(lifter):
+    return round(math.degrees(math.asin(lifter.heel_mm / 10 / lifter.foot_cm)), 2)
+
+
+def sole(lifter):
+    """Returns the heel's end of the sole and the toe's."""
+    span = lifter.foot_cm * 1j ** (-tilt(lifter) / 90)
+    toe = complex(span.real / 2, 0)
+    return toe - span, toe
+
+
 def weights(lifter, ankle, knee, hip, shoulder, bar):
     """Returns (kg, position) for the bar, head, arms, trunk, thighs, shins and feet."""
     parts = [(.081, hip, shoulder, 1.3), (.1, hip, shoulder, .8), (.497, hip, shoulder, .5),
-             (.2, knee, hip, .567), (.093, ankle, knee, .567), (.029, 0j, 0j, 0)]
+             (.2, knee, hip, .567), (.093, ankle, knee, .567), (.029, *sole(lifter), .5)]
     return [(lifter.bar_kg, bar)] + [
         (share * lifter.body_kg, low + (high - low) * along) for share, low, high, along in parts]
 
@@ -131,7 +148,7 @@ def angles(stage, time):
 def bends(lifter, stage, time):
     """Returns the name, bend and range of the ankle, the knee and the hip, in degrees."""
     shin, thigh, back = angles(stage, time)
-    return [("ankle", shin, lifter.ankle_deg), ("knee", shin + thigh, lifter.knee_deg),
+    return [("ankle", shin - tilt(lifter), lifter.ankle_deg), ("knee", shin + thigh, lifter.knee_deg),
             ("hip", thigh + back, lifter.hip_deg)]
 
 
@@ -142,12 +159,34 @@ def check_pose(lifter, stage, time):
         assert abs(abs(bone) - length) < 1e-9, "a bone changed its length"
 
     [(_, origin, unit)] = drawn(stage, time, "foot")
-    assert (origin, unit, ankle) == (0, lifter.foot_cm, joints(stage, 0)[0]), "the foot moved"
+    [(_, *at_start)] = drawn(stage, 0, "foot")
+    assert (origin, unit, ankle) == (*at_start, joints(stage, 0)[0]), "the foot moved"
 
-    for _, bend, limit in bends(lifter, stage, time):
-        assert -1e-9 <= bend <= limit + 1e-9, "a joint is past its limit"
+    for (_, bend, limit), least in zip(bends(lifter, stage, time), [-tilt(lifter), 0, 0]):
+        assert least - 1e-9 <= bend <= limit + 1e-9, "a joint is past its limit"
 
     assert abs(center(weights(lifter, *points)).real) <= 0.21, "the lifter is off balance"
+
+
+def check_footing(lifter, stage):
+    """Checks that the sole lies on the floor or on its wedge, and that the ankle tips with it."""
+    heel, toe = sole(lifter)
+    [(_, origin, unit)] = drawn(stage, 0, "foot")
+    assert abs(unit - (toe - heel)) < 1e-9 and origin == complex(0, round(heel.imag / 2, 2))
+    assert abs(joints(stage, 0)[0] - heel - unit * (.25 + .28j)) < 0.01, "the ankle left the foot"
+
+    wedges = drawn(stage, 0, "wedge")
+    assert len(wedges) == (lifter.heel_mm > 0)
+    for wedge, origin, unit in wedges:
+        assert (origin, unit) == (0, 1)
+        for corner, expected in zip(corners(wedge), [toe, heel, heel.real], strict=True):
+            assert abs(corner - expected) < 0.01, "the wedge doesn't fit under the sole"
+        assert abs(corners(wedge)[1].imag - lifter.heel_mm / 10) < 0.01
+
+
+def corners(shape):
+    numbers = [float(number) for number in shape.get("points").split()]
+    return [complex(x, y) for x, y in zip(numbers[::2], numbers[1::2])]
 
 
 def check_carry(lifter, stage, frame):
@@ -175,9 +214,7 @@ def check_marks(lifter, stage, frame, bottom_frame):
 
     # The trail ends at the bar on the way down, and then stays whole.
     [(trail, _, _)] = drawn(stage, frame, "behind")
-    numbers = [float(number) for number in trail.get("points").split()]
-    path = [complex(x, y) for x, y in zip(numbers[::2], numbers[1::2])]
-    passed = path[:min(frame, bottom_frame) + 1]
+    passed = corners(trail)[:min(frame, bottom_frame) + 1]
     assert abs(passed[-1] - joints(stage, len(passed) - 1)[4]) < 0.03, "the trail left the bar"
     shown = float(trail.get("stroke-dasharray")) - animated(trail, "stroke-dashoffset", frame)
     assert abs(shown - sum(abs(b - a) for a, b in zip(passed, passed[1:]))) < 0.1
@@ -214,7 +251,8 @@ def check_bend_gauges(lifter, panel, played, bottom_frame, style):
             assert is_red(style[part]["fill"]) == (name == TEAM[lifter]), "the wrong gauge is red"
         for frame, (_, bend, _) in enumerate(frames):
             share = animated(fill, "width", frame) / float(track.get("width"))
-            assert abs(share - (bend / limit if limit else 1)) < 1e-4, "a bend gauge is astray"
+            used = 0 if bend < -1e-9 else bend / limit if limit else 1
+            assert abs(share - used) < 1e-4, "a bend gauge is astray"
 
 
 def check_levers(lifter, stage, frame):
@@ -269,8 +307,9 @@ def check_words(lifter, panel, stage, bottom_frame):
     assert name == lifter.name
     assert lengths == (f"shin {lifter.shin_cm} · thigh {lifter.thigh_cm} · "
                        f"torso {lifter.torso_cm} · foot {lifter.foot_cm} cm")
-    setup = "" if lifter.bar_position == "high" else f" · {lifter.bar_position} bar"
-    assert loads == f"body {lifter.body_kg} kg · bar {lifter.bar_kg} kg{setup}"
+    setup = ", ".join(part for part in [f"{lifter.bar_position} bar", f"{lifter.heel_mm} mm heel"]
+                      if part not in ["high bar", "0 mm heel"])
+    assert loads == f"body {lifter.body_kg} kg · bar {lifter.bar_kg} kg{setup and ' · '}{setup}"
     assert verdict == f"limited by the {TEAM[lifter]}"
 
     _, thigh, back = angles(stage, bottom_frame)
@@ -356,6 +395,7 @@ def main():
         [stage] = with_class(panel, "stage")
         check_words(lifter, panel, stage, bottom[0])
         check_staging(panel, stage, frame_count)
+        check_footing(lifter, stage)
         expected = list(range(frame_count)) if lifter == STUCK else bottom
         assert bottom_frames(stage, frame_count) == expected, "the lifters are out of step"
         for half_frames in range(2 * frame_count - 1):

@@ -3,7 +3,7 @@ part of balance
 
 // Every joint leaves room for the least lean that keeps the knee and the hip from bending backward.
 spec fn has_room(lifter: Lifter, thigh: Angle, most_shin: Angle) -> Bool {
-  -thigh <= lifter.ankle_deg.units
+  -thigh <= lifter.tilt() + lifter.ankle_deg.units
     and max(0, -thigh) <= min(most_shin, most_back_lean(lifter))
     and thigh <= lifter.knee_deg.units
     and thigh <= lifter.hip_deg.units

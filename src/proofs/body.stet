@@ -51,14 +51,18 @@ pub proof fn lean_lowers_hip(lifter: Lifter, less: Pose, more: Pose) {
   leaning_is_well_behaved(more.shin)
   leaning_is_well_behaved(-less.thigh)
   if less.shin < more.shin { bone_tips_forward(less.shin, more.shin) }
-  heights_keep_order(lifter, leaning(more.shin).y, leaning(less.shin).y, leaning(-less.thigh).y)
+  heights_keep_order(
+    lifter,
+    skeleton(lifter, less).ankle.y,
+    leaning(more.shin).y,
+    leaning(less.shin).y,
+    leaning(-less.thigh).y,
+  )
 }
 
 // Each rounding keeps the order of two numbers. `low`, `high` and `thigh` are cosines.
-proof fn heights_keep_order(lifter: Lifter, low: F64, high: F64, thigh: F64) {
-  require -1.0 <= low <= high <= 1.0, thigh.abs() <= 1.0
-
-  spec ankle = ankle_of(lifter).y
+proof fn heights_keep_order(lifter: Lifter, ankle: F64, low: F64, high: F64, thigh: F64) {
+  require -1.0 <= low <= high <= 1.0, thigh.abs() <= 1.0, ankle.abs() <= 210.0
   claim ankle + low * lifter.shin_cm + thigh * lifter.thigh_cm
     <= ankle + high * lifter.shin_cm + thigh * lifter.thigh_cm
 }

@@ -16,12 +16,12 @@ pub proof fn lean_moves_weight_forward(lifter: Lifter, less: Pose, more: Pose) {
     if less.shin < more.shin { bone_tips_forward(less.shin, more.shin) }
     if less.back < more.back { bone_tips_forward(less.back, more.back) }
     if more.thigh < less.thigh { bone_tips_forward(-less.thigh, -more.thigh) }
-    plain_offset_rises(lifter, sway_of(less), sway_of(more))
+    plain_offset_rises(lifter, sway_of(lifter, less), sway_of(lifter, more))
     order_survives(
       weight_offset(lifter, less),
-      plain_offset(lifter, sway_of(less)),
+      plain_offset(lifter, sway_of(lifter, less)),
       weight_offset(lifter, more),
-      plain_offset(lifter, sway_of(more)),
+      plain_offset(lifter, sway_of(lifter, more)),
     )
   }
 }
@@ -39,12 +39,12 @@ pub proof fn one_step_moves_weight_little(lifter: Lifter, from: Pose, to: Pose) 
   bone_turns_little(from.shin, to.shin)
   bone_turns_little(-from.thigh, -to.thigh)
   bone_turns_little(from.back, to.back)
-  plain_offset_is_smooth(lifter, sway_of(from), sway_of(to))
+  plain_offset_is_smooth(lifter, sway_of(lifter, from), sway_of(lifter, to))
   closeness_survives(
     weight_offset(lifter, from),
-    plain_offset(lifter, sway_of(from)),
+    plain_offset(lifter, sway_of(lifter, from)),
     weight_offset(lifter, to),
-    plain_offset(lifter, sway_of(to)),
+    plain_offset(lifter, sway_of(lifter, to)),
   )
 }
 
@@ -56,7 +56,7 @@ pub proof fn sitting_upright_is_behind(lifter: Lifter, pose: Pose) {
   leaning_is_well_behaved(0)
   leaning_is_well_behaved(-pose.thigh)
   offset_is_near_plain(lifter, pose)
-  plain_offset_is_behind(lifter, sway_of(pose), weight_offset(lifter, pose))
+  plain_offset_is_behind(lifter, sway_of(lifter, pose), weight_offset(lifter, pose))
 }
 
 spec fn is_rounded(offset: F64, plain: F64) -> Bool {
@@ -65,14 +65,14 @@ spec fn is_rounded(offset: F64, plain: F64) -> Bool {
 
 proof fn offset_is_near_plain(lifter: Lifter, pose: Pose) {
   require is_within_half_turn(pose)
-  claim is_bounded(sway_of(pose))
-  claim is_rounded(weight_offset(lifter, pose), plain_offset(lifter, sway_of(pose)))
+  claim is_bounded(sway_of(lifter, pose))
+  claim is_rounded(weight_offset(lifter, pose), plain_offset(lifter, sway_of(lifter, pose)))
   claim weight_offset(lifter, pose).abs() <= 1001.0
 
   leaning_is_well_behaved(pose.shin)
   leaning_is_well_behaved(-pose.thigh)
   leaning_is_well_behaved(pose.back)
-  plain_offset_is_bounded(lifter, sway_of(pose))
+  plain_offset_is_bounded(lifter, sway_of(lifter, pose))
   offset_is_plain(lifter, pose)
 }
 

@@ -142,19 +142,20 @@ proof fn moments_regroup(lifter: Lifter, bones: Skeleton, sway: Sway) {
 
 proof fn offset_is_plain(lifter: Lifter, pose: Pose) {
   require is_within_half_turn(pose)
-  claim (center_of_weight(lifter, pose).x - plain_offset(lifter, sway_of(pose))).abs() <= 1e-9
+  claim (center_of_weight(lifter, pose).x - plain_offset(lifter, sway_of(lifter, pose))).abs()
+    <= 1e-9
 
   leaning_is_well_behaved(pose.shin)
   leaning_is_well_behaved(-pose.thigh)
   leaning_is_well_behaved(pose.back)
   spec bones = skeleton(lifter, pose)
   spec mean = whole_moment(lifter, bones) / (lifter.bar_kg + lifter.body_kg)
-  moments_regroup(lifter, bones, sway_of(pose))
+  moments_regroup(lifter, bones, sway_of(lifter, pose))
   whole_body_adds_up(lifter, bones)
   errors_add_up(
     whole_load(lifter, bones).center.x,
     mean,
-    plain_offset(lifter, sway_of(pose)),
+    plain_offset(lifter, sway_of(lifter, pose)),
     5e-10,
     1e-10,
   )
