@@ -1,7 +1,8 @@
 import cli
 import io
 import system
-import ./descent { Squat, descend }
+import ./descent { descend }
+import ./goal { Goal, Lift, lift }
 import ./lifter { read_lifters }
 import ./picture { picture }
 import ./report { summary }
@@ -14,9 +15,12 @@ data Options {
   // to which you may add heel_mm (0 to 50) and bar_position (high, low or front)
   lifters: cli.File,
   out: cli.File?,  // where to save the animation, in place of squat.svg
+  goal: Goal?,     // a depth to aim for, from 0 to 45 degrees below parallel
 }
 
-Options is cli.Cli { lifters as "LIFTERS.csv", out as "-o --out FILE" }
+Options is cli.Cli {
+  lifters as "LIFTERS.csv", out as "-o --out FILE", goal as "--goal N"
+}
 
 table Failure | exit_code: u8 {
   bad_lifter  | 1
@@ -30,11 +34,11 @@ fn Failure.report(self, message: Str) -> u8 {
 }
 
 // The report makes way, to standard error, if the animation itself goes to standard output.
-fn save_and_report(squats: [Squat], output: Path) {
+fn save_and_report(lifts: [Lift], output: Path) {
   is_stdout_taken = io.is_same_file(output, "/dev/stdout")
-  io.save_or_print(output, add => add(picture(squats)))
+  io.save_or_print(output, add => add(picture(lifts.map(one => one.squat))))
 
-  report = squats.map(squat => summary(squat)).join("\n")
+  report = lifts.map(one => summary(one)).join("\n")
   if is_stdout_taken { io.print_error(report.trim_end()) } else { io.write_stdout(report) }
 }
 
@@ -53,7 +57,8 @@ fn main() -> u8 {
     return Failure.bad_lifter.report("{e}")
   }
 
-  save_and_report(squats, output) catch e { return Failure.lost_output.report("{e}") }
+  lifts = squats.map(squat => lift(squat, options.goal))
+  save_and_report(lifts, output) catch e { return Failure.lost_output.report("{e}") }
 
   0
 }

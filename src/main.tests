@@ -119,6 +119,25 @@ test "a bad setup is refused" with scenarios {
   })
 }
 
+test "a goal adds to each report, and changes nothing in it" with scenarios {
+  expected = ana_and_ben.replace(
+    "261 N·m\n",
+    "261 N·m\n  at the goal: back leans 32°; hip 22 cm, 276 N·m; knee 16 cm, 228 N·m\n",
+  ) + "  misses the goal by 9.2°\n"
+  with_team([ana, ben], () => {
+    expect run_command("team.csv --goal 0") == CommandResult { stdout: expected }
+  })
+}
+
+test "a goal that isn't 0 to 45 whole degrees is a wrong command" with scenarios {
+  goal = each("46", "-1", "2.5", "deep", "")
+  with_team([ana], () => {
+    result = run_command("team.csv --goal {goal}")
+    expect result.exit_code == 2 and result.stdout == "" and result.stderr.contains("--goal")
+    expect read_file("squat.svg") is none
+  })
+}
+
 test "a lifter who can't stand is refused by name" with scenarios {
   expect_refusal(
     [ana, "Cy,42,38,54,25,70,80,0,145,0"],

@@ -56,7 +56,7 @@ fn heading(squat: Squat) -> Html {
 fn verdict(squat: Squat) -> Html {
   """
     <text class='verdict' y='{floor_y + 32}'>{limit_text(squat)}</text>
-    <text y='{floor_y + 53}'>stops {depth_text(squat)}, {lean_text(squat)}</text>
+    <text y='{floor_y + 53}'>stops {depth_text(squat)}, {lean_text(squat.bottom())}</text>
     """
 }
 

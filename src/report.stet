@@ -1,7 +1,8 @@
-// Puts the bottom of a squat into words, for the terminal and for the picture.
+// Puts a squat into words, for the terminal and for the picture.
 import unicode
-import ./body { Angle, Lever, degree, hip_lever, in_degrees, knee_lever }
+import ./body { Angle, Lever, Pose, degree, hip_lever, in_degrees, knee_lever }
 import ./descent { Squat }
+import ./goal { Lift, Outcome }
 import ./joints { Joint }
 import ./lifter { Lifter }
 
@@ -33,7 +34,7 @@ pub fn limit_text(squat: Squat) -> Text {
   }
 }
 
-pub fn lean_text(squat: Squat) -> Text { "back leans {whole(in_degrees(squat.bottom().back))}°" }
+pub fn lean_text(pose: Pose) -> Text { "back leans {whole(in_degrees(pose.back))}°" }
 
 pub fn bend_text(squat: Squat, joint: Joint) -> Text {
   "{degrees_text(joint.bend(squat.lifter, squat.bottom()))} of {degrees_text(joint.range(squat.lifter))}"
@@ -52,7 +53,24 @@ fn joint_remark(squat: Squat, joint: Joint) -> Str {
   }
 }
 
-pub fn summary(squat: Squat) -> Text {
+pub fn levers_text(lifter: Lifter, pose: Pose) -> Text {
+  "hip {lever_text(hip_lever(lifter, pose))}; knee {lever_text(knee_lever(lifter, pose))}"
+}
+
+// The shortfall is rounded up, so that nobody misses by 0°.
+pub fn miss_text(shortfall: Angle) -> Text {
+  "misses the goal by {degrees_text(shortfall.round_up(degree / 10))}"
+}
+
+fn goal_lines(lifter: Lifter, outcome: Outcome) -> Text {
+  match outcome {
+    :reached(pose) => "  at the goal: {lean_text(pose)}; {levers_text(lifter, pose)}\n"
+    :missed(shortfall) => "  {miss_text(shortfall)}\n"
+  }
+}
+
+pub fn summary(lift: Lift) -> Text {
+  squat = lift.squat
   (lifter, bottom) = (squat.lifter, squat.bottom())
   var rows = List<List<Text>>()
   for joint in Joint.all {
@@ -62,6 +80,7 @@ pub fn summary(squat: Squat) -> Text {
   rows.push(["  hip leverage", lever_text(hip_lever(lifter, bottom))])
   rows.push(["  knee leverage", lever_text(knee_lever(lifter, bottom))])
   who = if setup_text(lifter) is some(setup) { "{lifter.name} ({setup})" } else { lifter.name }
-  headline = "{who} is {limit_text(squat)}: stops {depth_text(squat)}, {lean_text(squat)}"
-  "{headline}\n{unicode.format_table(rows, [:left, :left, :left])}"
+  headline = "{who} is {limit_text(squat)}: stops {depth_text(squat)}, {lean_text(bottom)}"
+  ending = if lift.attempt is some(attempt) { goal_lines(lifter, attempt.outcome) } else { "" }
+  "{headline}\n{unicode.format_table(rows, [:left, :left, :left])}{ending}"
 }

@@ -12,7 +12,7 @@ test "depth is told from parallel" {
 
 test "no joint is blamed for the floor" {
   free = Lifter { ..average, shin_cm: 30.0, ankle_deg: 70, knee_deg: 180, hip_deg: 180 }
-  text = summary(descend(free))
+  text = summary(Lift { squat: descend(free) })
   expect text.starts_with("Avery is limited by the floor")
   expect not text.contains("<- the limit")
 }
@@ -24,4 +24,9 @@ test "a tiny negative lever doesn't print as -0" {
 
 test "nor does a tiny negative bend" {
   expect degrees_text(-3) == "0°" and degrees_text(-1109) == "-11.1°"
+}
+
+test "a shortfall is rounded up to a tenth of a degree" {
+  (shortfall, text) = each((1, "0.1°"), (10, "0.1°"), (11, "0.2°"), (7491, "75°"))
+  expect miss_text(shortfall).starts_with("misses the goal by {text}")
 }

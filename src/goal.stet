@@ -1,0 +1,37 @@
+// Compares a finished squat with the depth that the coach is after.
+import ./body { Angle, Pose, degree }
+import ./descent { Squat }
+
+// A depth, in whole degrees below parallel.
+pub type Goal = Int where 0 <= it <= 45, "must be 0 to 45 degrees below parallel"
+
+pub fn thigh_at(goal: Goal) -> Angle { (90 + goal) * degree }
+
+pub type Outcome = reached(Pose) | missed(shortfall: Angle)
+
+pub fn outcome(squat: Squat, goal: Goal) -> Outcome {
+  claim never panics
+
+  // The pose at the goal is one of the squat's own, so every rule holds of it.
+  claim match result {
+    :reached(pose) => squat.poses.has(pose) and pose.thigh == 9000 + 100 * goal
+    :missed(shortfall) => shortfall > 0 and squat.bottom().thigh + shortfall == 9000 + 100 * goal
+  }
+
+  shortfall = thigh_at(goal) - squat.bottom().thigh
+  if shortfall > 0 { return :missed(shortfall) }
+  :reached(squat.poses[thigh_at(goal) - squat.standing().thigh])
+}
+
+pub data Attempt { goal: Goal, outcome: Outcome }
+
+// All that's reported and drawn of one lifter.
+pub data Lift { squat: Squat, attempt: Attempt? = none }
+
+pub fn lift(take squat: Squat, goal: Goal?) -> Lift {
+  // Asking for a goal never changes the squat.
+  claim identical(result.squat, old squat)
+
+  attempt = goal.map(depth => Attempt { goal: depth, outcome: outcome(squat, depth) })
+  Lift { squat, attempt }
+}
