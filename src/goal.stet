@@ -1,13 +1,14 @@
 // Compares a finished squat with the depth that the coach is after.
 import ./body { Angle, Pose, degree }
 import ./descent { Squat }
+import ./remedies { Change, remedies }
 
 // A depth, in whole degrees below parallel.
 pub type Goal = Int where 0 <= it <= 45, "must be 0 to 45 degrees below parallel"
 
 pub fn thigh_at(goal: Goal) -> Angle { (90 + goal) * degree }
 
-pub type Outcome = reached(Pose) | missed(shortfall: Angle)
+pub type Outcome = reached(Pose) | missed(shortfall: Angle, changes: List<Change>)
 
 pub fn outcome(squat: Squat, goal: Goal) -> Outcome {
   claim never panics
@@ -15,11 +16,14 @@ pub fn outcome(squat: Squat, goal: Goal) -> Outcome {
   // The pose at the goal is one of the squat's own, so every rule holds of it.
   claim match result {
     :reached(pose) => squat.poses.has(pose) and pose.thigh == 9000 + 100 * goal
-    :missed(shortfall) => shortfall > 0 and squat.bottom().thigh + shortfall == 9000 + 100 * goal
+    :missed(shortfall, _) => shortfall > 0 and squat.bottom().thigh + shortfall == 9000 + 100 * goal
   }
 
   shortfall = thigh_at(goal) - squat.bottom().thigh
-  if shortfall > 0 { return :missed(shortfall) }
+  if shortfall > 0 {
+    return :missed(shortfall, remedies(squat.lifter, thigh_at(goal)))
+  }
+
   :reached(squat.poses[thigh_at(goal) - squat.standing().thigh])
 }
 

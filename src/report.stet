@@ -5,6 +5,7 @@ import ./descent { Squat }
 import ./goal { Lift, Outcome }
 import ./joints { Joint }
 import ./lifter { Lifter }
+import ./remedies { Change }
 
 fn whole(number: F64) -> Int {
   number.round().to_int() else panic("a lifter's ranges are finite")
@@ -58,14 +59,33 @@ pub fn levers_text(lifter: Lifter, pose: Pose) -> Text {
 }
 
 // The shortfall is rounded up, so that nobody misses by 0°.
-pub fn miss_text(shortfall: Angle) -> Text {
-  "misses the goal by {degrees_text(shortfall.round_up(degree / 10))}"
+pub fn miss_text(shortfall: Angle, changes: [Change]) -> Text {
+  hope = if changes.is_empty() {
+    "no one change would reach it"
+  } else {
+    "any one of these would reach it:"
+  }
+
+  "misses the goal by {degrees_text(shortfall.round_up(degree / 10))}; {hope}"
+}
+
+pub fn change_text(lifter: Lifter, change: Change) -> Text {
+  match change.dial {
+    :ankle | :knee | :hip => "{change.steps}° more at the {change.dial.name}"
+    :heel => "heel of {lifter.heel_mm + change.steps} mm"
+    :high_bar => "high bar"
+    :low_bar => "low bar"
+    :front_bar => "front bar"
+  }
 }
 
 fn goal_lines(lifter: Lifter, outcome: Outcome) -> Text {
   match outcome {
     :reached(pose) => "  at the goal: {lean_text(pose)}; {levers_text(lifter, pose)}\n"
-    :missed(shortfall) => "  {miss_text(shortfall)}\n"
+    :missed(shortfall, changes) => {
+      list = changes.map(change => "    {change_text(lifter, change)}\n").join("")
+      "  {miss_text(shortfall, changes)}\n{list}"
+    }
   }
 }
 

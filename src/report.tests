@@ -28,5 +28,5 @@ test "nor does a tiny negative bend" {
 
 test "a shortfall is rounded up to a tenth of a degree" {
   (shortfall, text) = each((1, "0.1°"), (10, "0.1°"), (11, "0.2°"), (7491, "75°"))
-  expect miss_text(shortfall).starts_with("misses the goal by {text}")
+  expect miss_text(shortfall, []) == "misses the goal by {text}; no one change would reach it"
 }

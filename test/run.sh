@@ -60,6 +60,15 @@ done >> club.csv
 expect_exit 0 "$PROGRAM" club.csv --out club.svg
 [ "$(grep -c "class='stage'" club.svg)" = 200 ]
 
+# Twenty lifters with a goal take under ten seconds. These are the slowest kinds that were found: one
+# for whom most changes work, and one for whom every freer knee looks as if it would.
+for row in 45,48,53,22,95,177,19,180,180,8,front:45 60,46.9282,20,24,80,100,35,100,180,0,high:5; do
+  echo "$(head -n 1 team.csv),heel_mm,bar_position" > twenty.csv
+  for n in $(seq 20); do echo "Lifter $n,${row%:*}"; done >> twenty.csv
+  expect_exit 0 timeout 10 "$PROGRAM" twenty.csv --goal "${row#*:}" --out twenty.svg
+  [ "$(grep -c 'misses the goal' out)" = 20 ]
+done
+
 expect_exit 2 "$PROGRAM" missing
 expect_text err 'no such file or folder'
 
