@@ -45,14 +45,18 @@ pub fn last_passing(low: Angle, high: Angle, passes: fn(Angle) -> Bool) -> Angle
 // A shin that may lean this far is held by nothing but the joints.
 pub const flat_shin = 90 * degree
 
-// The shin and the back lean together. Once one of them is held, the other goes on alone.
-fn leaning_pose(lifter: Lifter, thigh: Angle, most_shin: Angle, lean: Angle) -> Pose {
-  shin_room = min(Joint.ankle.room(lifter, thigh), Joint.knee.room(lifter, thigh))
+// Returns the pose with the shin and the back each leaning as far as it may.
+fn most_lean(lifter: Lifter, thigh: Angle, most_shin: Angle) -> Pose {
   Pose {
-    shin: min(lean, min(shin_room, most_shin)),
+    shin: min(most_shin, min(Joint.ankle.room(lifter, thigh), Joint.knee.room(lifter, thigh))),
     thigh,
-    back: min(lean, min(Joint.hip.room(lifter, thigh), most_back_lean(lifter))),
+    back: min(most_back_lean(lifter), Joint.hip.room(lifter, thigh)),
   }
+}
+
+// The shin and the back lean together. Once one of them is held, the other goes on alone.
+fn leaning_pose(most: Pose, lean: Angle) -> Pose {
+  Pose { shin: min(lean, most.shin), thigh: most.thigh, back: min(lean, most.back) }
 }
 
 // No pose with the thigh at this angle is both within the limits and balanced.
@@ -71,16 +75,13 @@ pub spec fn cannot_balance_held(lifter: Lifter, thigh: Angle, most_shin: Angle) 
   }
 }
 
-spec fn most_lean(lifter: Lifter, thigh: Angle, most_shin: Angle) -> Pose {
-  leaning_pose(lifter, thigh, most_shin, flat_back)
-}
-
 // The ways that a depth can have no balanced pose: a joint doesn't bend that far, the weight is
 // ahead even with the least lean, or it's behind even with the most.
 spec fn is_out_of_reach(lifter: Lifter, thigh: Angle, most_shin: Angle) -> Bool {
-  not has_room(lifter, thigh, most_shin)
-    or weight_offset(lifter, leaning_pose(lifter, thigh, most_shin, max(0, -thigh))) > 0.2
-    or weight_offset(lifter, most_lean(lifter, thigh, most_shin)) < -0.2
+  most = most_lean(lifter, thigh, most_shin)
+  not has_room(most)
+    or weight_offset(lifter, leaning_pose(most, max(0, -thigh))) > 0.2
+    or weight_offset(lifter, most) < -0.2
 }
 
 // Returns a balanced pose with the thigh at this angle, or none if the limits leave no such pose.
@@ -110,15 +111,15 @@ pub fn balanced_pose(lifter: Lifter, thigh: Angle, most_shin: Angle = flat_shin)
   // Someone who stands straight leans a little from the ankles, so the thigh starts out negative.
   // With any less lean than that, the knee and the hip would bend backward.
   least_lean = max(0, -thigh)
-  if Joint.all.any(joint => joint.room(lifter, thigh) < least_lean) { return none }
-  if min(most_shin, most_back_lean(lifter)) < least_lean { return none }
+  most = most_lean(lifter, thigh, most_shin)
+  if min(most.shin, most.back) < least_lean { return none }
 
   // More lean never moves the weight backward, so this search covers the whole range of balance.
   lean = last_passing(least_lean, flat_back, tried => {
-    weight_offset(lifter, leaning_pose(lifter, thigh, most_shin, tried)) <= 0.0
+    weight_offset(lifter, leaning_pose(most, tried)) <= 0.0
   })
 
-  pose = leaning_pose(lifter, thigh, most_shin, lean)
+  pose = leaning_pose(most, lean)
   proof search_misses_nothing(lifter, thigh, most_shin, lean)
   if is_balanced(lifter, pose) { pose } else { none }
 }

@@ -44,6 +44,7 @@ pub data Skeleton {
 
 // Returns a unit vector that leans this far forward of straight up.
 fn leaning(angle: Angle) -> Point {
+  if angle == 0 { return vec2(0.0, 1.0) }  // A flat foot asks for this in every pose.
   radians = in_degrees(angle).to_radians()
   vec2(radians.sin(), radians.cos())
 }

@@ -2,45 +2,34 @@
 part of balance
 
 // Every joint leaves room for the least lean that keeps the knee and the hip from bending backward.
-spec fn has_room(lifter: Lifter, thigh: Angle, most_shin: Angle) -> Bool {
-  -thigh <= lifter.tilt() + lifter.ankle_deg.units
-    and max(0, -thigh) <= min(most_shin, most_back_lean(lifter))
-    and thigh <= lifter.knee_deg.units
-    and thigh <= lifter.hip_deg.units
-}
+spec fn has_room(most: Pose) -> Bool { min(most.shin, most.back) >= max(0, -most.thigh) }
 
 // The search for a lean ends where the weight crosses the middle of the foot, or at either end.
-spec fn is_end_of_search(lifter: Lifter, thigh: Angle, most_shin: Angle, lean: Angle) -> Bool {
-  has_room(lifter, thigh, most_shin)
-    and max(0, -thigh) <= lean <= flat_back
-    and (lean == max(0, -thigh)
-      or weight_offset(lifter, leaning_pose(lifter, thigh, most_shin, lean)) <= 0.0)
-    and (lean == flat_back
-      or not (weight_offset(lifter, leaning_pose(lifter, thigh, most_shin, lean + 1)) <= 0.0))
+spec fn is_end_of_search(lifter: Lifter, most: Pose, lean: Angle) -> Bool {
+  has_room(most)
+    and max(0, -most.thigh) <= lean <= flat_back
+    and (lean == max(0, -most.thigh) or weight_offset(lifter, leaning_pose(most, lean)) <= 0.0)
+    and (lean == flat_back or not (weight_offset(lifter, leaning_pose(most, lean + 1)) <= 0.0))
 }
 
 // A crossing is always balanced, since one step moves the weight so little. So an unbalanced end is
 // too far forward with the least lean, or too far back with the most, and other poses are worse.
 proof fn search_misses_nothing(lifter: Lifter, thigh: Angle, most_shin: Angle, lean: Angle) {
-  require is_end_of_search(lifter, thigh, most_shin, lean)
+  require thigh.abs() <= 360 * degree
 
-  spec found = leaning_pose(lifter, thigh, most_shin, lean)
+  spec most = most_lean(lifter, thigh, most_shin)
+
+  require is_end_of_search(lifter, most, lean)
+
+  spec found = leaning_pose(most, lean)
   claim is_balanced(lifter, found) or cannot_balance_held(lifter, thigh, most_shin)
   claim is_balanced(lifter, found) or is_out_of_reach(lifter, thigh, most_shin)
-  claim lean == flat_back or weight_offset(lifter, most_lean(lifter, thigh, most_shin)) > 0.0
+  claim lean == flat_back or weight_offset(lifter, most) > 0.0
 
   body.lean_moves_weight_forward(lifter, found, found)
   if lean < flat_back {
-    body.one_step_moves_weight_little(
-      lifter,
-      leaning_pose(lifter, thigh, most_shin, lean + 1),
-      found,
-    )
-    body.lean_moves_weight_forward(
-      lifter,
-      leaning_pose(lifter, thigh, most_shin, lean + 1),
-      most_lean(lifter, thigh, most_shin),
-    )
+    body.one_step_moves_weight_little(lifter, leaning_pose(most, lean + 1), found)
+    body.lean_moves_weight_forward(lifter, leaning_pose(most, lean + 1), most)
   }
 
   if weight_offset(lifter, found) > 0.2 {
@@ -71,8 +60,8 @@ pub proof fn a_joint_runs_out_first(lifter: Lifter, last: Pose) {
   claim any joint: Joint { has_run_out(lifter, last, joint) }
 
   spec lower = last.thigh + 1
-  if has_room(lifter, lower, flat_shin) {
-    spec upright = leaning_pose(lifter, lower, flat_shin, max(0, -lower))
+  if has_room(most_lean(lifter, lower, flat_shin)) {
+    spec upright = leaning_pose(most_lean(lifter, lower, flat_shin), max(0, -lower))
     if lower <= 0 {
       body.lean_moves_weight_forward(lifter, upright, last)
     } else {
