@@ -12,7 +12,7 @@ import ./svg { number }
 // These are in pixels.
 const panel_width = 420
 const panel_height = 714
-const page_height = panel_height + 28
+const legend_height = 88
 const floor_y = 510
 const stage_width = 380.0
 const stage_height = 425.0
@@ -89,11 +89,12 @@ pub fn picture(squats: [Squat]) -> Text {
   full_nm = squats.map(squat => peak_torque_nm(squat)).max() else panic("there's a lifter")
   panels = List.filled_by(squats.size, at => panel(squats[at], at, scale, full_nm))
   width = squats.size * panel_width
+  page_height = panel_height + legend_height
   file: Html = """
     <svg xmlns='http://www.w3.org/2000/svg' width='{width}' height='{page_height}' viewBox='0 0 {width} {page_height}'>
     <title>A squat for your bones</title>
     {style}<rect class='page' width='{width}' height='{page_height}'/>
-    {panels}<g transform='translate({width / 2} {panel_height + 15})'>{legend}</g></svg>
+    {panels}<g class='legend' transform='translate({width / 2} {panel_height + 15})'>{legend}</g></svg>
 
     """
   file.xml()

@@ -341,6 +341,19 @@ def check_staging(panel, stage, frame_count):
                 assert floor_y - at.imag - radius > heading_y, "the figure covers the heading"
 
 
+def check_legend(root, stage, style):
+    """Checks that each symbol in the legend is colored like the mark that its words explain."""
+    [legend] = with_class(root, "legend")
+    symbols = {text.text.split(",")[0]: symbol for symbol, text in zip(legend[::2], legend[1::2])}
+    for words, name in [("bar's trail", "behind"), ("center of weight", "weight"),
+                        ("joint that limits the depth", "bold"), ("other joint at its limit", "faint"),
+                        ("hip's lever arm", "hip-arm"), ("knee's lever arm", "knee-arm")]:
+        symbol = symbols[words][0] if len(symbols[words]) else symbols[words]
+        mark = with_class(stage, name)[0]
+        for setting in "stroke", "stroke-width":
+            assert style[symbol][setting] == style[mark][setting], words
+
+
 def check_row(root, panels):
     """Checks that the panels run from left to right, all on the page, and don't overlap."""
     edges = [0]
@@ -410,6 +423,7 @@ def main():
         check_lever_readings(lifter, panel, stage, bottom[0], style)
     check_lever_gauges(root, stages, frame_count, bottom[0])
     check_still(root, bottom[0])
+    check_legend(root, stages[0], style)
 
 
 main()
