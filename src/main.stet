@@ -36,7 +36,7 @@ fn Failure.report(self, message: Str) -> u8 {
 // The report makes way, to standard error, if the animation itself goes to standard output.
 fn save_and_report(lifts: [Lift], output: Path) {
   is_stdout_taken = io.is_same_file(output, "/dev/stdout")
-  io.save_or_print(output, add => add(picture(lifts.map(one => one.squat))))
+  io.save_or_print(output, add => add(picture(lifts)))
 
   report = lifts.map(one => summary(one)).join("\n")
   if is_stdout_taken { io.print_error(report.trim_end()) } else { io.write_stdout(report) }

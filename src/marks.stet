@@ -1,7 +1,7 @@
 // What a coach would draw over the figure. Like the figure, it's in centimeters with y up.
 import markup
 import vectors { vec2 }
-import ./body { Lever, center_of_weight, hip_lever, knee_lever, skeleton }
+import ./body { Angle, Lever, Pose, center_of_weight, hip_lever, knee_lever, skeleton }
 import ./descent { Squat }
 import ./figure { girth }
 import ./svg { animate, moving, number, pair }
@@ -38,6 +38,28 @@ pub fn bar_trail(squat: Squat) -> Html {
     <polyline class='trail behind' points='{points}' stroke-dasharray='{number(total)}'>
     {growth}</polyline>
     """
+}
+
+// A dashed line from the knee, at the goal's thigh angle. It runs on past the hip, as far as the
+// floor and the stage's edge allow. That edge is `half_width` behind the middle of the foot.
+pub fn goal_line(squat: Squat, thigh: Angle, half_width: F64) -> Html {
+  lifter = squat.lifter
+  at_goal = skeleton(lifter, Pose { shin: 0, thigh, back: 0 })
+  span = at_goal.hip - at_goal.knee
+  knees = List.filled_by(last_frame + 1, frame => skeleton(lifter, pose_at(squat, frame)).knee)
+
+  var spans = 1.4
+  for knee in knees {
+    spans = min(spans, (knee.x + half_width) / -span.x)
+    if span.y < 0.0 { spans = min(spans, knee.y / -span.y) }
+  }
+
+  (end, unit) = (span * spans, girth(lifter))
+  line: Html = """
+    <line class='goal' x2='{number(end.x)}' y2='{number(end.y)}' stroke-width='{number(0.9 * unit)}'
+      stroke-dasharray='{number(2.5 * unit)}'/>
+    """
+  moving(line, frame => knees[frame])
 }
 
 // A level line from the joint to the line of the weight that it carries, which is an arrow.

@@ -5,13 +5,17 @@ import ./body { skeleton }
 import ./descent { Squat }
 import ./figure { figure, reach }
 import ./gauges { gauges, peak_torque_nm }
-import ./marks { bar_trail, lever_marks, plumb_line }
-import ./report { depth_text, lean_text, limit_text, setup_text }
+import ./goal { Goal, Lift, thigh_at }
+import ./marks { bar_trail, goal_line, lever_marks, plumb_line }
+import ./report {
+  change_text, depth_text, from_parallel, lean_text, levers_text, miss_text, limit_text, setup_text,
+}
 import ./svg { number }
 
 // These are in pixels.
 const panel_width = 420
-const panel_height = 714
+const gauges_end_y = 714
+const line_height = 20
 const legend_height = 88
 const floor_y = 510
 const stage_width = 380.0
@@ -60,8 +64,43 @@ fn verdict(squat: Squat) -> Html {
     """
 }
 
+// Returns what a goal adds to the report, in lines that fit a panel.
+fn outcome_lines(lift: Lift) -> List<Text> {
+  attempt = lift.attempt else return []
+  lifter = lift.squat.lifter
+  match attempt.outcome {
+    :reached(pose) => ["at the goal: {lean_text(pose)}", levers_text(lifter, pose)]
+    :missed(shortfall, changes) =>
+      [miss_text(shortfall, changes)] + changes.map(change => change_text(lifter, change))
+  }
+}
+
+fn outcome_rows(lift: Lift) -> List<Html> {
+  var rows = List<Html>()
+  for row, line in outcome_lines(lift) {
+    weight: Literal = if row == 0 { "lead" } else { "detail" }
+    rows.push("<text class='{weight}' y='{gauges_end_y + 2 + row * line_height}'>{line}</text>")
+  }
+
+  rows
+}
+
+fn goal_key(goal: Goal) -> Html {
+  """
+    <path class='goal' stroke-width='2' stroke-dasharray='5 2' d='M-190 76H-171'/>
+    <text x='-164' y='80'>thigh's angle at the goal, {from_parallel(goal)}</text>
+    """
+}
+
 // The panel's origin is at the top, over the middle of the foot.
-fn panel(squat: Squat, position: Size, scale: F64, full_nm: F64) -> Html {
+fn panel(lift: Lift, position: Size, panel_height: Int, scale: F64, full_nm: F64) -> Html {
+  squat = lift.squat
+  dashed: Html = if lift.attempt is some(attempt) {
+    goal_line(squat, thigh_at(attempt.goal), stage_width / 2.0 / scale)
+  } else {
+    ""
+  }
+
   half = panel_width / 2
   tint = Tint.all[position % Tint.all.size]
   """
@@ -72,29 +111,37 @@ fn panel(squat: Squat, position: Size, scale: F64, full_nm: F64) -> Html {
     {figure(squat)}
     {plumb_line(squat)}
     {bar_trail(squat)}
+    {dashed}
     {lever_marks(squat)}
     </g>
     <path class='floor' d='M{20 - half} {floor_y + 1}H{half - 20}'/>
     {verdict(squat)}
     <g transform='translate(0 {floor_y + 100})'>{gauges(squat, full_nm)}</g>
+    <g class='outcome'>{outcome_rows(lift)}</g>
     </g>
 
     """
 }
 
-pub fn picture(squats: [Squat]) -> Text {
-  require squats.size > 0
+// Everyone has the same goal, if any.
+pub fn picture(lifts: [Lift]) -> Text {
+  require lifts.size > 0
 
-  scale = squats.map(squat => largest_scale(squat)).min() else panic("there's a lifter")
-  full_nm = squats.map(squat => peak_torque_nm(squat)).max() else panic("there's a lifter")
-  panels = List.filled_by(squats.size, at => panel(squats[at], at, scale, full_nm))
-  width = squats.size * panel_width
-  page_height = panel_height + legend_height
+  scale = lifts.map(lift => largest_scale(lift.squat)).min() else panic("there's a lifter")
+  full_nm = lifts.map(lift => peak_torque_nm(lift.squat)).max() else panic("there's a lifter")
+  most_lines = lifts.map(lift => outcome_lines(lift).size).max() else panic("there's a lifter")
+  panel_height = gauges_end_y + most_lines * line_height
+  panels = List.filled_by(lifts.size, at => panel(lifts[at], at, panel_height, scale, full_nm))
+
+  goal = lifts[0].attempt?.goal
+  key: Html = if goal is some(depth) { goal_key(depth) } else { "" }
+  width = lifts.size * panel_width
+  page_height = panel_height + legend_height + if goal is none { 0 } else { line_height }
   file: Html = """
     <svg xmlns='http://www.w3.org/2000/svg' width='{width}' height='{page_height}' viewBox='0 0 {width} {page_height}'>
     <title>A squat for your bones</title>
     {style}<rect class='page' width='{width}' height='{page_height}'/>
-    {panels}<g class='legend' transform='translate({width / 2} {panel_height + 15})'>{legend}</g></svg>
+    {panels}<g class='legend' transform='translate({width / 2} {panel_height + 15})'>{legend}{key}</g></svg>
 
     """
   file.xml()

@@ -1,10 +1,11 @@
 import ./descent { descend }
+import ./goal { lift }
 import ./lifter { Lifter }
 import ./samples { average }
 
-test "any lifter who can stand is drawn with finite numbers" (lifter: Lifter) {
+test "any lifter who can stand is drawn with finite numbers" (lifter: Lifter, goal: Goal?) {
   squat = descend(Lifter { ..lifter, name: "Avery" }) catch _ { return }
-  svg = picture([squat])
+  svg = picture([lift(squat, goal)])
   expect not svg.contains("NaN") and not svg.contains("inf")
 }
 
@@ -12,11 +13,11 @@ test "any lifter who can stand is drawn with finite numbers" (lifter: Lifter) {
 test "a lifter with the least torque still has gauges" {
   stiff = Lifter { ..average, foot_cm: 5.0, body_kg: 1.0, bar_kg: 0.0, knee_deg: 0 }
   squat = descend(each(Lifter { ..stiff, ankle_deg: 0 }, Lifter { ..stiff, hip_deg: 0 }))
-  expect not picture([squat]).contains("NaN")
+  expect not picture([Lift { squat }]).contains("NaN")
 }
 
 test "there's a panel for each lifter, and one legend" {
-  squat = descend(average)
-  svg = picture([squat, squat, squat])
+  one = Lift { squat: descend(average) }
+  svg = picture([one, one, one])
   expect svg.count("class='stage'") == 3 and svg.count("class='legend'") == 1
 }

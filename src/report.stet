@@ -23,7 +23,10 @@ pub fn setup_text(lifter: Lifter) -> Text? {
 }
 
 pub fn depth_text(squat: Squat) -> Text {
-  below = whole(in_degrees(squat.bottom().thigh - 90 * degree))
+  from_parallel(whole(in_degrees(squat.bottom().thigh - 90 * degree)))
+}
+
+pub fn from_parallel(below: Int) -> Text {
   if below == 0 { return "at parallel" }
   "{below.abs()}° {if below > 0 { "below" } else { "above" }} parallel"
 }

@@ -23,6 +23,9 @@ text { font: 14px Helvetica, Arial, sans-serif; fill: #2b2f36; text-anchor: midd
 .ring.bold { stroke-width: 3.4 }
 .ring.faint { stroke-width: 1 }
 .plumb { stroke: #2b2f36; stroke-opacity: .55; stroke-width: .4; stroke-dasharray: 1.5 1.5 }
+.goal { stroke: #2b2f36 }
+.outcome .lead { font-weight: bold }
+.outcome text { font-size: 13px }
 .weight { fill: #fdfcf8; stroke: #2b2f36; stroke-width: .5 }
 .ink { fill: #2b2f36 }
 .trail { fill: none; stroke: #d6249f; stroke-width: 1.3; stroke-linejoin: round }

@@ -384,11 +384,75 @@ def bottom_frames(stage, frame_count):
     return [frame for frame, height in enumerate(hips) if height == min(hips)]
 
 
+def check_goal_line(lifter, stage, goal, frame_count):
+    scale = float(re.search(r"scale\((\S+)", stage.get("transform"))[1])
+    for frame in range(frame_count):
+        [(line, origin, unit)] = drawn(stage, frame, "goal")
+        assert float(line.get("stroke-dasharray")) > 0
+        assert abs(origin - joints(stage, frame)[1]) < 0.03, "the goal's line left the knee"
+        span = unit * complex(float(line.get("x2")), float(line.get("y2")))
+        assert abs(math.degrees(math.atan2(-span.real, span.imag)) - 90 - goal) < 0.05
+        assert abs(span) > min(lifter.shin_cm, lifter.thigh_cm) / 2, "it's too short to see"
+        end = origin + span
+        assert end.imag > -0.02 and end.real * scale > -191, "the goal's line left the stage"
+
+
+def check_outcome(panel, added):
+    """Checks that a panel says what the goal added to the report, below the gauges and on its card."""
+    [outcome], [card] = with_class(panel, "outcome"), with_class(panel, "card")
+    lines = [line.strip() for line in added]
+    if lines[0].startswith("at the goal"):
+        lines = lines[0].split("; ", 1)
+    assert [text.text for text in outcome] == lines
+
+    [last_gauge] = [at.imag for element, at, _ in place(panel[-2], 0)
+                    if element.text == "knee leverage"]
+    rows = [last_gauge, *(float(text.get("y")) for text in outcome)]
+    assert all(below - above >= 16 for above, below in zip(rows, rows[1:])), "two lines overlap"
+    assert rows[-1] + 8 <= float(card.get("y")) + float(card.get("height")), "it's off the card"
+
+
+def check_goal(plain, plain_report, goal, frame_count):
+    """Checks that a goal only adds to the report and to the picture."""
+    root, report = play("--goal", str(goal))
+    check_page(root)
+    [legend] = with_class(root, "legend")
+    depth = f"{goal}° below" if goal else "at"
+    assert legend[-2].get("class") == "goal"
+    assert legend[-1].text == f"thigh's angle at the goal, {depth} parallel"
+
+    for lifter, panel, plain_panel, lines, plain_lines in zip(
+            TEAM, with_class(root, "lifter"), with_class(plain, "lifter"), report, plain_report,
+            strict=True):
+        assert lines[:6] == plain_lines, "the goal changed the report"
+        check_outcome(panel, lines[6:])
+        [stage], [plain_stage] = with_class(panel, "stage"), with_class(plain_panel, "stage")
+        check_goal_line(lifter, stage, goal, frame_count)
+        assert ([xml.tostring(part).strip() for part in stage if not with_class(part, "goal")]
+                == [xml.tostring(part).strip() for part in plain_stage]), "the goal changed a squat"
+        assert stage.attrib == plain_stage.attrib
+
+
+def check_page(root):
+    """Checks that the legend is below every card, and on the page."""
+    [legend] = with_class(root, "legend")
+    _, origin, _ = next(place(legend, 0))
+    rows = [origin.imag + float(text.get("y", 0)) for text in legend.findall(SVG + "text")]
+    for card in with_class(root, "card"):
+        assert float(card.get("y")) + float(card.get("height")) + 14 <= min(rows)
+    assert max(rows) + 5 <= float(root.get("viewBox").split()[3])
+
+
+def play(*options):
+    """Returns the picture, and the lines of each lifter's report."""
+    report = subprocess.check_output([os.environ["PROGRAM"], "team.csv", *options], encoding="utf-8")
+    return xml.parse("squat.svg").getroot(), [part.splitlines() for part in report.split("\n\n")]
+
+
 def main():
     with open("team.csv", "w") as file:
         file.writelines(",".join(map(str, row)) + "\n" for row in [Lifter._fields, *TEAM])
-    subprocess.run([os.environ["PROGRAM"], "team.csv"], check=True, stdout=subprocess.DEVNULL)
-    root = xml.parse("squat.svg").getroot()
+    root, report = play()
 
     # Everything runs on one clock, and is drawn to one scale.
     [(duration, repeats, frame_count)] = {
@@ -424,6 +488,10 @@ def main():
     check_lever_gauges(root, stages, frame_count, bottom[0])
     check_still(root, bottom[0])
     check_legend(root, stages[0], style)
+    check_page(root)
+    assert not with_class(root, "goal")
+    for goal in 0, 45:
+        check_goal(root, report, goal, frame_count)
 
 
 main()
