@@ -1,5 +1,6 @@
 import cli
 import io
+import parallel
 import system
 import ./descent { descend }
 import ./goal { Goal, Lift, lift }
@@ -57,7 +58,7 @@ fn main() -> u8 {
     return Failure.bad_lifter.report("{e}")
   }
 
-  lifts = squats.map(squat => lift(squat, options.goal))
+  lifts = parallel.map(squats, squat => lift(squat, options.goal))
   save_and_report(lifts, output) catch e { return Failure.lost_output.report("{e}") }
 
   0
