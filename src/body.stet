@@ -45,6 +45,10 @@ pub data Skeleton {
 // Returns a unit vector that leans this far forward of straight up.
 fn leaning(angle: Angle) -> Point {
   if angle == 0 { return vec2(0.0, 1.0) }  // A flat foot asks for this in every pose.
+
+  // The sine of π rounds to just over 0, which could tip a lifter who only just stands.
+  if angle.abs() == 180 * degree { return vec2(0.0, -1.0) }
+
   radians = in_degrees(angle).to_radians()
   vec2(radians.sin(), radians.cos())
 }
@@ -148,20 +152,23 @@ spec fn sway_of(lifter: Lifter, pose: Pose) -> Sway {
   }
 }
 
-// The same offset as one formula, by how much weight each bone carries. It's for claims.
-spec fn plain_offset(lifter: Lifter, sway: Sway) -> F64 {
-  (body, bar) = (lifter.body_kg, lifter.bar_kg)
-  bar_sway = match lifter.bar_position {
+// How far the bar is ahead of the hip, in torso lengths.
+spec fn bar_sway(lifter: Lifter, sway: Sway) -> F64 {
+  match lifter.bar_position {
     :high => sway.back - 0.1 * sway.setback
     :low => 0.85 * sway.back - 0.1 * sway.setback
     :front => sway.back + 0.1 * sway.setback
   }
+}
 
+// The same offset as one formula, by how much weight each bone carries. It's for claims.
+spec fn plain_offset(lifter: Lifter, sway: Sway) -> F64 {
+  (body, bar) = (lifter.body_kg, lifter.bar_kg)
   moment = lifter.foot_cm * sway.foot * (0.971 * body + bar)
     + lifter.shin_cm * sway.shin * ((0.878 + 0.093 * 0.567) * body + bar)
     + lifter.thigh_cm * sway.thigh * ((0.678 + 0.2 * 0.567) * body + bar)
     + lifter.torso_cm * sway.back * (0.497 * 0.5 + 0.1 * 0.8 + 0.081 * 1.3) * body
-    + lifter.torso_cm * bar_sway * bar
+    + lifter.torso_cm * bar_sway(lifter, sway) * bar
   moment / (body + bar)
 }
 

@@ -120,6 +120,7 @@ pub fn descend(lifter: Lifter) -> Squat {
 
   var lowest = standing_pose(lifter) else fail CannotStand { name: lifter.name }
   proof hip_is_up_until_parallel(lifter, lowest)
+  proof balance.who_stands_is_steady(lifter, lowest)
 
   var poses: List<Pose> = [lowest]
   while balanced_pose(lifter, lowest.thigh + 1) is some(next) {

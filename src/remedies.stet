@@ -57,6 +57,8 @@ fn least_change(lifter: Lifter, dial: Dial, target: Angle) -> Change? {
   // stopped.
   var depths = [target] + List.filled_by(target / degree, above => above * degree).reversed()
   for steps in 1..=most_steps {
+    invariant every thigh in depths { 0 <= thigh <= target }
+
     change = Change { dial, steps }
     other = changed(lifter, change) else continue
     if depths.any(thigh => pose_above_floor(other, thigh) is none) { continue }

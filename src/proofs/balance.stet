@@ -51,11 +51,23 @@ proof fn search_misses_nothing(lifter: Lifter, thigh: Angle, most_shin: Angle, l
   }
 }
 
+// The weight isn't too far forward with every bone upright. Only a front bar could put it there.
+pub spec fn is_steady_upright(lifter: Lifter) -> Bool {
+  weight_offset(lifter, Pose { shin: 0, thigh: 0, back: 0 }) <= 0.2
+}
+
+pub proof fn who_stands_is_steady(lifter: Lifter, standing: Pose) {
+  require is_within_limits(lifter, standing), is_balanced(lifter, standing), standing.thigh <= 0
+  claim is_steady_upright(lifter)
+
+  body.lean_moves_weight_forward(lifter, Pose { shin: 0, thigh: 0, back: 0 }, standing)
+}
+
 // At the last depth that has a balanced pose, a joint has run out. Either the next step bends one
 // too far, or it leaves the weight behind even with all the lean there is. One step moves the
 // weight so little that it was then behind already, so that lean was all in use.
 pub proof fn a_joint_runs_out_first(lifter: Lifter, last: Pose) {
-  require is_within_limits(lifter, last)
+  require is_within_limits(lifter, last), is_steady_upright(lifter)
   require balanced_pose(lifter, last.thigh) == last, balanced_pose(lifter, last.thigh + 1) is none
   claim any joint: Joint { has_run_out(lifter, last, joint) }
 
@@ -65,7 +77,7 @@ pub proof fn a_joint_runs_out_first(lifter: Lifter, last: Pose) {
     if lower <= 0 {
       body.lean_moves_weight_forward(lifter, upright, last)
     } else {
-      body.sitting_upright_is_behind(lifter, upright)
+      body.sitting_moves_weight_back(lifter, lower)
     }
 
     body.one_step_moves_weight_little(

@@ -9,10 +9,18 @@ fn is_well_behaved(angle: Angle) -> Bool {
   (here, next) = (leaning(angle), leaning(angle + 1))
   is_bounded = here.x.abs() <= 1.0 and here.y.abs() <= 1.0
   points_up = angle.abs() > right_angle or here.y >= 0.0
-  points_back = angle > 0 or here.x <= 0.0
+  points_back = not (-half_turn < angle < 0) or here.x <= -1e-8
+  tilts_little = not (0 <= angle <= 20 * degree) or 0.0 <= here.x <= 0.35
   is_smooth = (next.x - here.x).abs() <= 0.000175 and (next.y - here.y).abs() <= 0.000175
   tips_forward = not (0 <= angle < right_angle) or (next.x - here.x >= 1e-8 and next.y <= here.y)
-  is_bounded and points_up and points_back and is_smooth and tips_forward
+  gains_more_than_it_drops = not (0 <= angle < 45 * degree) or here.x + here.y <= next.x + next.y
+  is_bounded
+    and points_up
+    and points_back
+    and tilts_little
+    and is_smooth
+    and tips_forward
+    and gains_more_than_it_drops
 }
 
 // The prover can't follow `sin` or `cos`. But angles are whole, so the compiler tries every one of
@@ -37,8 +45,21 @@ pub proof fn hip_is_up_until_parallel(lifter: Lifter, pose: Pose) {
   require pose.shin.abs() <= right_angle, pose.thigh.abs() <= right_angle
   claim skeleton(lifter, pose).hip.y >= skeleton(lifter, pose).ankle.y
 
+  leaning_is_well_behaved(lifter.tilt())
   leaning_is_well_behaved(pose.shin)
   leaning_is_well_behaved(-pose.thigh)
+  heights_add_up(
+    lifter,
+    skeleton(lifter, pose).ankle.y,
+    leaning(pose.shin).y,
+    leaning(-pose.thigh).y,
+  )
+}
+
+// `shin` and `thigh` are cosines.
+proof fn heights_add_up(lifter: Lifter, ankle: F64, shin: F64, thigh: F64) {
+  require ankle.abs() <= 210.0, 0.0 <= shin <= 1.0, 0.0 <= thigh <= 1.0
+  claim ankle + shin * lifter.shin_cm + thigh * lifter.thigh_cm >= ankle
 }
 
 // With the thigh at one angle, leaning the shin further never lifts the hip.
@@ -47,6 +68,7 @@ pub proof fn lean_lowers_hip(lifter: Lifter, less: Pose, more: Pose) {
   require less.thigh == more.thigh, less.thigh.abs() <= half_turn
   claim skeleton(lifter, more).hip.y <= skeleton(lifter, less).hip.y
 
+  leaning_is_well_behaved(lifter.tilt())
   leaning_is_well_behaved(less.shin)
   leaning_is_well_behaved(more.shin)
   leaning_is_well_behaved(-less.thigh)

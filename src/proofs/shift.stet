@@ -3,9 +3,11 @@
 part of body
 
 // Leaning the shin or the back further never moves the weight backward. Nor does tipping the thigh
-// further forward of upright.
+// further forward of upright. A front bar swings back toward the shoulder as the back leans, but up
+// to 45 degrees the shoulder gains more.
 pub proof fn lean_moves_weight_forward(lifter: Lifter, less: Pose, more: Pose) {
   require 0 <= less.shin <= more.shin <= right_angle, 0 <= less.back <= more.back <= right_angle
+  require lifter.bar_position is not :front or more.back <= 45 * degree
   require is_within_half_turn(less)
   require more.thigh == less.thigh or -right_angle <= more.thigh <= less.thigh <= 0
   claim weight_offset(lifter, less) <= weight_offset(lifter, more)
@@ -48,15 +50,29 @@ pub proof fn one_step_moves_weight_little(lifter: Lifter, from: Pose, to: Pose) 
   )
 }
 
-// With the shin and the back upright, sitting back leaves the weight behind the middle of the foot.
-pub proof fn sitting_upright_is_behind(lifter: Lifter, pose: Pose) {
-  require pose.shin == 0, pose.back == 0, 0 <= pose.thigh <= half_turn
-  claim weight_offset(lifter, pose) <= 0.0
+// With the shin and the back upright, sitting back never moves the weight forward.
+pub proof fn sitting_moves_weight_back(lifter: Lifter, thigh: Angle) {
+  require 0 < thigh <= half_turn
 
-  leaning_is_well_behaved(0)
-  leaning_is_well_behaved(-pose.thigh)
-  offset_is_near_plain(lifter, pose)
-  plain_offset_is_behind(lifter, sway_of(lifter, pose), weight_offset(lifter, pose))
+  spec upright = Pose { shin: 0, thigh: 0, back: 0 }
+  spec sitting = Pose { shin: 0, thigh, back: 0 }
+  claim weight_offset(lifter, sitting) <= weight_offset(lifter, upright)
+
+  offset_is_near_plain(lifter, sitting)
+  offset_is_near_plain(lifter, upright)
+  if thigh < half_turn {
+    leaning_is_well_behaved(-thigh)
+    plain_offset_rises(lifter, sway_of(lifter, sitting), sway_of(lifter, upright))
+    order_survives(
+      weight_offset(lifter, sitting),
+      plain_offset(lifter, sway_of(lifter, sitting)),
+      weight_offset(lifter, upright),
+      plain_offset(lifter, sway_of(lifter, upright)),
+    )
+  } else {
+    // The hip is then right below the knee, so it's the very same sum.
+    prove identical(weight_offset(lifter, sitting), weight_offset(lifter, upright))
+  }
 }
 
 spec fn is_rounded(offset: F64, plain: F64) -> Bool {
@@ -69,6 +85,7 @@ proof fn offset_is_near_plain(lifter: Lifter, pose: Pose) {
   claim is_rounded(weight_offset(lifter, pose), plain_offset(lifter, sway_of(lifter, pose)))
   claim weight_offset(lifter, pose).abs() <= 1001.0
 
+  foot_sways_little(lifter, pose)
   leaning_is_well_behaved(pose.shin)
   leaning_is_well_behaved(-pose.thigh)
   leaning_is_well_behaved(pose.back)
@@ -80,6 +97,7 @@ proof fn bone_tips_forward(low: Angle, high: Angle) {
   require 0 <= low < high <= right_angle
   claim leaning(high).x - leaning(low).x >= 1e-8 and leaning(high).y <= leaning(low).y
   claim leaning(low).x < leaning(high).x
+  claim high > 45 * degree or leaning(low).x + leaning(low).y <= leaning(high).x + leaning(high).y
   decreases high - low
 
   leaning_is_well_behaved(low)
@@ -128,33 +146,33 @@ proof fn bone_turns_little(from: Angle, to: Angle) {
 
 proof fn plain_offset_is_bounded(lifter: Lifter, sway: Sway) {
   require is_bounded(sway)
-  claim plain_offset(lifter, sway).abs() <= 1000.0
+  claim plain_offset(lifter, sway).abs() <= 1000.0 by { cases lifter.bar_position }
 }
 
 proof fn plain_offset_rises(lifter: Lifter, less: Sway, more: Sway) {
   require is_bounded(less), is_bounded(more)
   require less.shin <= more.shin, less.thigh <= more.thigh, less.back <= more.back
-  require more.setback <= less.setback
+  require identical(less.foot, more.foot), more.setback <= less.setback
+  require lifter.bar_position is not :front or less.back + less.setback <= more.back + more.setback
   require more.shin - less.shin >= 1e-8
     or more.thigh - less.thigh >= 1e-8
     or more.back - less.back >= 1e-8
   claim plain_offset(lifter, more) - plain_offset(lifter, less) >= 1e-8
+
+  prove bar_sway(lifter, less).abs() <= 1.2 and bar_sway(lifter, more).abs() <= 1.2
+  prove bar_sway(lifter, more) - bar_sway(lifter, less)
+      >= 0.8 * (more.back - less.back) - 1e-14 by {
+    cases lifter.bar_position
+  }
 }
 
 proof fn plain_offset_is_smooth(lifter: Lifter, from: Sway, to: Sway) {
-  require is_bounded(from), is_bounded(to)
+  require is_bounded(from), is_bounded(to), identical(from.foot, to.foot)
   require is_beside(from.shin, to.shin), is_beside(from.thigh, to.thigh)
   require is_beside(from.back, to.back), is_beside(from.setback, to.setback)
-  claim plain_offset(lifter, from) - plain_offset(lifter, to) <= 0.14
-}
-
-proof fn plain_offset_is_behind(lifter: Lifter, sway: Sway, offset: F64) {
-  require is_bounded(sway), is_rounded(offset, plain_offset(lifter, sway))
-  require sway.shin <= 0.0, sway.thigh <= 0.0, sway.back <= 0.0, sway.setback >= 0.0
-  claim offset <= 0.0
-
-  // Even on the shortest foot, the ankle is further back than that.
-  prove plain_offset(lifter, sway) <= -1.0
+  claim plain_offset(lifter, from) - plain_offset(lifter, to) <= 0.14 by {
+    cases lifter.bar_position
+  }
 }
 
 proof fn order_survives(less: F64, plain_less: F64, more: F64, plain_more: F64) {

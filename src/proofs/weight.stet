@@ -10,7 +10,7 @@ spec fn is_in_reach(bones: Skeleton) -> Bool {
     and bones.knee.x.abs() <= 252.0
     and bones.hip.x.abs() <= 453.0
     and bones.shoulder.x.abs() <= 654.0
-    and bones.bar.x.abs() <= 675.0
+    and bones.bar.x.abs() <= 706.0
 }
 
 // A moment is a sum of weights, each times how far it's ahead of the middle of the foot. A part's
@@ -59,7 +59,7 @@ proof fn legs_add_up(upper: Load, thighs: Load, shins: Load, feet: Load) {
 
 proof fn quotients_are_close(moment: F64, kg: F64, plain_moment: F64, plain_kg: F64) {
   require 0.9 <= kg <= 2001.0, 1.0 <= plain_kg <= 2000.0, (kg - plain_kg).abs() <= 2e-14 * plain_kg
-  require moment.abs() <= 2e6, plain_moment.abs() <= 2e6, plain_moment.abs() <= 700.0 * plain_kg
+  require moment.abs() <= 2e6, plain_moment.abs() <= 2e6, plain_moment.abs() <= 750.0 * plain_kg
   require (moment - plain_moment).abs() <= 2e-10 * plain_kg
   claim (moment / kg - plain_moment / plain_kg).abs() <= 4e-10
   claim (moment / kg).abs() <= 1000.0 and (plain_moment / plain_kg).abs() <= 1000.0
@@ -92,19 +92,39 @@ proof fn legs_regroup(
   spec sum = total_kg(upper, thighs, shins, feet)
   prove (sum - kg).abs() <= 2e-14 * kg
   prove (moment - whole_moment(lifter, bones)).abs() <= 2e-10 * kg
-  prove whole_moment(lifter, bones).abs() <= 700.0 * kg
+  prove whole_moment(lifter, bones).abs() <= 750.0 * kg
   legs_add_up(upper, thighs, shins, feet)
   quotients_are_close(moment, sum, whole_moment(lifter, bones), kg)
   errors_add_up(center, moment / sum, whole_moment(lifter, bones) / kg, 5e-11, 4e-10)
 }
 
+spec fn is_sole_centered(lifter: Lifter, bones: Skeleton) -> Bool {
+  Part.feet.load(lifter, bones.heel, bones.toe).center.x.abs() <= 1e-12
+}
+
+proof fn foot_sways_little(lifter: Lifter, pose: Pose) {
+  require is_within_half_turn(pose)
+  claim sway_of(lifter, pose).foot.abs() <= 0.251
+  claim is_sole_centered(lifter, skeleton(lifter, pose))
+
+  leaning_is_well_behaved(lifter.tilt())
+  sole_is_centered(lifter, leaning(lifter.tilt()))
+}
+
+proof fn sole_is_centered(lifter: Lifter, up: Point) {
+  require up.x.abs() <= 1.0, up.y.abs() <= 1.0
+
+  spec heel = on_foot(lifter, up, -0.5, 0.0)
+  spec toe = on_foot(lifter, up, 0.5, 0.0)
+  claim Part.feet.load(lifter, heel, toe).center.x.abs() <= 1e-12
+}
+
 proof fn whole_body_adds_up(lifter: Lifter, bones: Skeleton) {
-  require is_in_reach(bones)
+  require is_in_reach(bones), is_sole_centered(lifter, bones)
 
   spec mean = whole_moment(lifter, bones) / (lifter.bar_kg + lifter.body_kg)
   claim (whole_load(lifter, bones).center.x - mean).abs() <= 5e-10 and mean.abs() <= 1000.0
 
-  spec toe = vec2(lifter.foot_cm / 2.0, 0.0)
   upper_body_adds_up(lifter, bones)
   legs_regroup(
     lifter,
@@ -112,21 +132,28 @@ proof fn whole_body_adds_up(lifter: Lifter, bones: Skeleton) {
     load_above_hip(lifter, bones),
     Part.thighs.load(lifter, bones.knee, bones.hip),
     Part.shins.load(lifter, bones.ankle, bones.knee),
-    Part.feet.load(lifter, -toe, toe),
+    Part.feet.load(lifter, bones.heel, bones.toe),
   )
 }
 
 // Each joint is ahead of the one below it by its bone's length times its sway.
 spec fn is_placed_by(lifter: Lifter, bones: Skeleton, sway: Sway) -> Bool {
-  identical(bones.ankle.x, -0.25 * lifter.foot_cm)
+  place = bar_place(lifter.bar_position)
+  identical(bones.ankle.x, sway.foot * lifter.foot_cm)
     and identical(bones.knee.x, bones.ankle.x + sway.shin * lifter.shin_cm)
     and identical(bones.hip.x, bones.knee.x + sway.thigh * lifter.thigh_cm)
     and identical(bones.shoulder.x, bones.hip.x + sway.back * lifter.torso_cm)
-    and identical(bones.bar.x, bones.shoulder.x + -(sway.setback * lifter.torso_cm) * 0.1)
+    and identical(
+      bones.bar.x,
+      bones.shoulder.x
+        + sway.setback * lifter.torso_cm * place.x
+        + sway.back * lifter.torso_cm * place.y,
+    )
 }
 
 spec fn is_bounded(sway: Sway) -> Bool {
-  sway.shin.abs() <= 1.0
+  sway.foot.abs() <= 0.251
+    and sway.shin.abs() <= 1.0
     and sway.thigh.abs() <= 1.0
     and sway.back.abs() <= 1.0
     and sway.setback.abs() <= 1.0
@@ -134,10 +161,12 @@ spec fn is_bounded(sway: Sway) -> Bool {
 
 proof fn moments_regroup(lifter: Lifter, bones: Skeleton, sway: Sway) {
   require is_bounded(sway), is_placed_by(lifter, bones, sway)
-  claim is_in_reach(bones)
+  claim is_in_reach(bones) by { cases lifter.bar_position }
   claim (
     whole_moment(lifter, bones) / (lifter.bar_kg + lifter.body_kg) - plain_offset(lifter, sway)
-  ).abs() <= 1e-10
+  ).abs() <= 1e-10 by {
+    cases lifter.bar_position
+  }
 }
 
 proof fn offset_is_plain(lifter: Lifter, pose: Pose) {
@@ -145,6 +174,7 @@ proof fn offset_is_plain(lifter: Lifter, pose: Pose) {
   claim (center_of_weight(lifter, pose).x - plain_offset(lifter, sway_of(lifter, pose))).abs()
     <= 1e-9
 
+  foot_sways_little(lifter, pose)
   leaning_is_well_behaved(pose.shin)
   leaning_is_well_behaved(-pose.thigh)
   leaning_is_well_behaved(pose.back)
