@@ -1,9 +1,9 @@
 // Lowers a lifter from standing to the last balanced pose, and says what stopped them there.
-import ./balance { a_joint_runs_out_first, balanced_pose, cannot_balance, is_balanced }
+import ./balance { a_joint_runs_out_first, balanced_pose, cannot_balance, flat_shin, is_balanced }
 import ./body { Pose, degree, hip_is_up_until_parallel }
 import ./floor {
-  is_fit_for_floor, is_hip_below_ankle, is_through_floor, is_too_deep, landing_last,
-  pose_above_floor,
+  is_fit_for_floor, is_held_by_floor, is_hip_below_ankle, is_through_floor, is_too_deep,
+  landing_last, pose_above_floor,
 }
 import ./joints {
   Joint, has_run_out, is_parallel_unless_held, is_the_one_to_name, is_within_limits,
@@ -24,10 +24,17 @@ pub type Squat {
     is_within_limits(@lifter, pose) and is_balanced(@lifter, pose)
   }
   claim every pose in @poses {
-    is_parallel_unless_held(@lifter, pose) or (@limit is :floor and pose.shin < pose.back)
+    is_parallel_unless_held(@lifter, pose)
+      or (@limit is :floor and is_held_for_landing(@lifter, pose, @poses[@poses.size - 1]))
   }
   claim every pose in @poses { not is_hip_below_ankle(@lifter, pose) }
   claim every i in 0..@poses.size { @poses[i].thigh == @poses[0].thigh + i }
+
+// The shin is more upright than the back, and is held by the floor or by the knee's last bend.
+spec fn is_held_for_landing(lifter: Lifter, pose: Pose, bottom: Pose) -> Bool {
+  pose.shin < pose.back
+    and (is_held_by_floor(lifter, pose) or pose.shin + pose.thigh == bottom.shin + bottom.thigh)
+}
 
 pub fn Squat.standing(self) -> Pose { @poses[0] }
 pub fn Squat.bottom(self) -> Pose { @poses[@poses.size - 1] }
@@ -72,7 +79,7 @@ fn limiting_joint(lifter: Lifter, bottom: Pose) -> Joint {
 // Finishes a descent that has met the floor, as more upright shins can take the thigh further.
 fn sit_on_floor(lifter: Lifter, take poses: List<Pose>) -> Squat {
   proved require poses.size > 0 and poses[0].thigh <= 0
-  proved require every pose in poses { is_fit_for_floor(lifter, pose) }
+  proved require every pose in poses { is_fit_for_floor(lifter, pose, flat_shin) }
   proved require every i in 0..poses.size { poses[i].thigh == poses[0].thigh + i }
   claim never panics
   claim terminates

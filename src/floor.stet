@@ -12,12 +12,15 @@ pub fn is_through_floor(lifter: Lifter, pose: Pose) -> Bool {
 }
 
 // Returns a balanced pose with the thigh at this angle, or none if the limits and the floor leave
-// no such pose.
+// no such pose. `most_shin` is as for `balanced_pose`.
 pub fn pose_above_floor(lifter: Lifter, thigh: Angle, most_shin: Angle = flat_shin) -> Pose? {
   require -360 * degree <= thigh <= 360 * degree, 0 <= most_shin <= flat_shin
   claim never panics
   claim terminates
-  claim if result is some(pose) { pose.thigh == thigh and is_fit_for_floor(lifter, pose) }
+  claim if result is some(pose) {
+    pose.thigh == thigh and is_fit_for_floor(lifter, pose, most_shin)
+  }
+
   claim if result is none and most_shin == flat_shin { is_too_deep(lifter, thigh) }
 
   upright = Pose { shin: 0, thigh, back: 0 }
@@ -37,11 +40,13 @@ pub fn pose_above_floor(lifter: Lifter, thigh: Angle, most_shin: Angle = flat_sh
 // Along the floor the thigh only gets steeper as the knee opens again, so the hip would land early
 // and slide. With the knee never bent more than at the bottom, it lands last.
 pub fn landing_last(lifter: Lifter, pose: Pose, bottom: Pose) -> Pose {
-  proved require is_fit_for_floor(lifter, pose) and is_within_limits(lifter, bottom)
+  proved require is_fit_for_floor(lifter, pose, flat_shin) and is_within_limits(lifter, bottom)
   proved require pose.thigh <= bottom.thigh
   claim never panics
   claim terminates
-  claim result.thigh == pose.thigh and is_fit_for_floor(lifter, result)
+  claim result.thigh == pose.thigh
+  claim is_fit_for_floor(lifter, result, bottom.shin + bottom.thigh - pose.thigh)
+  claim if pose == bottom { result == bottom }
 
   most_bend = Joint.knee.bend(lifter, bottom)
   if Joint.knee.bend(lifter, pose) <= most_bend { return pose }
@@ -56,12 +61,18 @@ pub spec fn is_hip_below_ankle(lifter: Lifter, pose: Pose) -> Bool {
   skeleton(lifter, pose).hip.y < skeleton(lifter, pose).ankle.y
 }
 
-// A pose on the way to the floor is like any other, but its shin may be held more upright.
-pub spec fn is_fit_for_floor(lifter: Lifter, pose: Pose) -> Bool {
+// With the shin leaning a step further, the hip would be below the ankle.
+pub spec fn is_held_by_floor(lifter: Lifter, pose: Pose) -> Bool {
+  0 <= pose.shin < 90 * degree and is_hip_below_ankle(lifter, Pose { ..pose, shin: pose.shin + 1 })
+}
+
+// A pose on the way to the floor is like any other, but the floor or `most_shin` may hold its shin.
+pub spec fn is_fit_for_floor(lifter: Lifter, pose: Pose, most_shin: Angle) -> Bool {
   is_within_limits(lifter, pose)
     and is_balanced(lifter, pose)
     and not is_hip_below_ankle(lifter, pose)
-    and (is_parallel_unless_held(lifter, pose) or pose.shin < pose.back)
+    and (is_parallel_unless_held(lifter, pose)
+      or (pose.shin < pose.back and (is_held_by_floor(lifter, pose) or pose.shin == most_shin)))
 }
 
 // No pose with the thigh at this angle is within the limits, above the floor and balanced.
