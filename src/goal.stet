@@ -1,7 +1,7 @@
 // Compares a finished squat with the depth that the coach is after.
 import ./body { Angle, Pose, degree }
 import ./descent { Squat }
-import ./remedies { Change, remedies }
+import ./remedies { Change, is_all_that_helps, remedies }
 
 // A depth, in whole degrees below parallel.
 pub type Goal = Int where 0 <= it <= 45, "must be 0 to 45 degrees below parallel"
@@ -17,6 +17,10 @@ pub fn outcome(squat: Squat, goal: Goal) -> Outcome {
   claim match result {
     :reached(pose) => squat.poses.has(pose) and pose.thigh == 9000 + 100 * goal
     :missed(shortfall, _) => shortfall > 0 and squat.bottom().thigh + shortfall == 9000 + 100 * goal
+  }
+
+  claim if result is :missed(_, changes) {
+    is_all_that_helps(squat.lifter, changes, 9000 + 100 * goal)
   }
 
   shortfall = thigh_at(goal) - squat.bottom().thigh

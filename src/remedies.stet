@@ -1,7 +1,7 @@
 // Finds each change that alone would get a lifter down to a depth.
 import ./body { Angle, degree }
 import ./descent { descend }
-import ./floor { pose_above_floor }
+import ./floor { is_too_deep, pose_above_floor }
 import ./lifter { AnkleRange, BarPosition, Degrees, HeelHeight, HingeRange, Lifter }
 
 // What can be changed, in the order that it's suggested.
@@ -16,6 +16,11 @@ pub type Steps = Int where 1 <= it <= most_steps
 
 // Returns the lifter with the change entered, or none if that would be refused.
 fn changed(lifter: Lifter, change: Change) -> Lifter? {
+  claim if result is some(other) { is_entered(lifter, change, other) }
+  claim every other: Lifter {
+    if is_entered(lifter, change, other) { result is some(made) and identical(made, other) }
+  }
+
   more = Degrees.units(change.steps * degree)
   match change.dial {
     :ankle => with_footing(lifter, lifter.heel_mm, try AnkleRange.of(lifter.ankle_deg + more))
@@ -43,7 +48,18 @@ fn with_bar(lifter: Lifter, bar_position: BarPosition, steps: Steps) -> Lifter? 
 
 // Returns the thigh's angle at the bottom, or none for someone who can't stand.
 fn deepest(lifter: Lifter) -> Angle? {
+  claim never panics
+  claim terminates
+  claim if descend(lifter) returns squat { result == squat.bottom().thigh } else { result is none }
+  claim if result is some(bottom) {
+    every thigh in 0..=bottom { not is_too_deep(lifter, thigh) }
+  }
+
   squat = descend(lifter) catch _ { return none }
+  prove every thigh in 0..=squat.bottom().thigh { not is_too_deep(lifter, thigh) } by {
+    prove squat.poses[thigh - squat.standing().thigh].thigh == thigh
+  }
+
   squat.bottom().thigh
 }
 
@@ -51,6 +67,12 @@ fn deepest(lifter: Lifter) -> Angle? {
 // lifter over.
 fn least_change(lifter: Lifter, dial: Dial, target: Angle) -> Change? {
   require 0 <= target <= 180 * degree
+  claim if result is some(change) { change.dial == dial and would_reach(lifter, change, target) }
+  claim every steps: Steps {
+    if would_reach(lifter, Change { dial, steps }, target) {
+      result is some(change) and change.steps <= steps
+    }
+  }
 
   // A descent passes through every depth, so one with no pose rules it out at far less cost. These
   // are the depths to try first: the target, each whole degree, and wherever another attempt
@@ -58,6 +80,11 @@ fn least_change(lifter: Lifter, dial: Dial, target: Angle) -> Change? {
   var depths = [target] + List.filled_by(target / degree, above => above * degree).reversed()
   for steps in 1..=most_steps {
     invariant every thigh in depths { 0 <= thigh <= target }
+    invariant every fewer: Steps {
+      if fewer < steps {
+        not would_reach(lifter, Change { dial, steps: fewer }, target)
+      }
+    }
 
     change = Change { dial, steps }
     other = changed(lifter, change) else continue
@@ -74,6 +101,59 @@ fn least_change(lifter: Lifter, dial: Dial, target: Angle) -> Change? {
 // `target` is the thigh's angle to get down to.
 pub fn remedies(lifter: Lifter, target: Angle) -> List<Change> {
   require 0 <= target <= 180 * degree
+  claim is_all_that_helps(lifter, result, target)
 
   Dial.all.filter_map(dial => least_change(lifter, dial, target))
+}
+
+// The rest is for claims.
+
+// Each change that's listed gets there, and wouldn't with fewer steps. Any change that gets there
+// is listed, or else a smaller one of its kind is.
+pub spec fn is_all_that_helps(lifter: Lifter, listed: [Change], target: Angle) -> Bool {
+  (every one in listed { would_reach(lifter, one, target) })
+    and (every one in listed {
+      every fewer: Steps {
+        if fewer < one.steps {
+          not would_reach(lifter, Change { ..one, steps: fewer }, target)
+        }
+      }
+    })
+    and every change: Change {
+      if would_reach(lifter, change, target) {
+        any one in listed { one.dial == change.dial and one.steps <= change.steps }
+      }
+    }
+}
+
+// A Lifter is just what the file of lifters accepts, so there's none for a change that it'd refuse.
+spec fn would_reach(lifter: Lifter, change: Change, target: Angle) -> Bool {
+  any other: Lifter {
+    is_entered(lifter, change, other) and deepest(other) is some(bottom) and bottom >= target
+  }
+}
+
+// The other lifter is the same in all but this change.
+spec fn is_entered(lifter: Lifter, change: Change, other: Lifter) -> Bool {
+  is_same_bar = other.bar_position == lifter.bar_position
+  is_bar_right = match change.dial {
+    :ankle | :knee | :hip | :heel => is_same_bar
+    :high_bar => other.bar_position is :high and not is_same_bar and change.steps == 1
+    :low_bar => other.bar_position is :low and not is_same_bar and change.steps == 1
+    :front_bar => other.bar_position is :front and not is_same_bar and change.steps == 1
+  }
+
+  is_bar_right
+    and other.ankle_deg.units == lifter.ankle_deg.units + 100 * steps_at(change, :ankle)
+    and other.knee_deg.units == lifter.knee_deg.units + 100 * steps_at(change, :knee)
+    and other.hip_deg.units == lifter.hip_deg.units + 100 * steps_at(change, :hip)
+    and other.heel_mm == lifter.heel_mm + steps_at(change, :heel)
+    and other.name == lifter.name
+    and identical((other.shin_cm, other.thigh_cm), (lifter.shin_cm, lifter.thigh_cm))
+    and identical((other.torso_cm, other.foot_cm), (lifter.torso_cm, lifter.foot_cm))
+    and identical((other.body_kg, other.bar_kg), (lifter.body_kg, lifter.bar_kg))
+}
+
+spec fn steps_at(change: Change, dial: Dial) -> Int {
+  if change.dial == dial { change.steps } else { 0 }
 }
