@@ -42,6 +42,19 @@ test "a hip that a front bar keeps from running out isn't named, though it has t
   expect squat.limit == :joint(:ankle)
 }
 
+test "a hip that runs out just at a front bar's 45 degrees is named, though freeing it gives nothing" {
+  leggy = Lifter {
+    ..with_ranges(50, 170, 100),
+    thigh_cm: 62.0,
+    torso_cm: 36.0,
+    bar_position: :front,
+  }
+
+  bottom = descend(leggy).bottom()
+  tied = descend(Lifter { ..leggy, hip_deg: Degrees.units(bottom.thigh + 45 * degree) })
+  expect tied.limit == :joint(:hip) and tied.bottom() == bottom
+}
+
 test "someone whose front bar tips them forward even when upright is refused" {
   top_heavy = each(
     Lifter { ..average, torso_cm: 70.0, foot_cm: 18.0, bar_kg: 300.0 },
@@ -170,6 +183,10 @@ test "loosening the joint that's named lets a person go deeper" (person: Person)
   // The ankle and the knee both hold the shin, so if they run out together, both have to give.
   (lifter, thigh) = (squat.lifter, squat.bottom().thigh)
   is_tie = (Joint.ankle.room(lifter, thigh) - Joint.knee.room(lifter, thigh)).abs() < degree / 10
+
+  // Likewise a front bar holds the back, if the hip runs out just as that gets to 45 degrees.
+  is_capped = lifter.bar_position is :front and squat.bottom().back > 45 * degree - degree / 10
+  if joint is :hip and is_capped { return }
 
   var looser = person.lifter()
   if joint is :ankle or (joint is :knee and is_tie) { looser.ankle_deg += 5 }
