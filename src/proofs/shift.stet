@@ -39,8 +39,8 @@ pub proof fn one_step_moves_weight_little(lifter: Lifter, from: Pose, to: Pose) 
   offset_is_near_plain(lifter, from)
   offset_is_near_plain(lifter, to)
   bone_turns_little(from.shin, to.shin)
-  bone_turns_little(-from.thigh, -to.thigh)
-  bone_turns_little(from.back, to.back)
+  bone_turns_little(-from.thigh, -to.thigh)  // The thigh needs this as much as the shin,
+  bone_turns_little(from.back, to.back)      // and so does the back.
   plain_offset_is_smooth(lifter, sway_of(lifter, from), sway_of(lifter, to))
   closeness_survives(
     weight_offset(lifter, from),
