@@ -1,5 +1,6 @@
 import ./descent { descend }
 import ./lifter { Lifter }
+import ./remedies { Dial }
 import ./samples { average }
 
 // With no bend at the ankle, the thigh gets exactly as far as the knee bends.
@@ -29,4 +30,12 @@ test "nor does a tiny negative bend" {
 test "a shortfall is rounded up to a tenth of a degree" {
   (shortfall, text) = each((1, "0.1°"), (10, "0.1°"), (11, "0.2°"), (7491, "75°"))
   expect miss_text(shortfall, []) == "misses the goal by {text}; no one change would reach it"
+}
+
+test "each kind of change is put into words, and a heel by its whole height" {
+  shod = Lifter { ..average, heel_mm: 12 }
+  texts = Dial.all.map(dial => change_text(shod, Change { dial, steps: 1 }))
+  expect texts.join(", ")
+    == "1° more at the ankle, 1° more at the knee, 1° more at the hip, "
+      + "heel of 13 mm, high bar, low bar, front bar"
 }
