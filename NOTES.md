@@ -47,6 +47,8 @@
 - The foot's length is measured along the sole, so the sine of a wedge's tilt is the heel's height over
   that length.
 - A lifter who can't balance even when standing is refused by name, and nothing is saved.
+- Lifters start with straight knees. The exception has feet so long that standing takes over 45° of lean:
+  under a front bar they start with bent knees, and aren't refused.
 - Lifters are drawn in one row, in the file's order, with one scale for lengths and one for torques.
 - The animation loops every 6 seconds. A viewer that can't animate shows the bottom.
 - Apart from those at the goal, the numbers in the picture and the report are those at the bottom, which

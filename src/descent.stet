@@ -47,7 +47,8 @@ pub CannotStand is Shown {
   }
 }
 
-// Returns the balanced pose with straight knees and the most lean from the ankles.
+// Returns the balanced pose with straight knees and the most lean from the ankles. If a front bar
+// can't lean that far, the knees bend to make up the rest.
 fn standing_pose(lifter: Lifter) -> Pose? {
   claim if result is some(pose) { is_within_limits(lifter, pose) and is_balanced(lifter, pose) }
   claim if result is some(pose) { is_parallel_unless_held(lifter, pose) and pose.thigh <= 0 }

@@ -63,6 +63,22 @@ test "someone whose front bar tips them forward even when upright is refused" {
   expect descend(Lifter { ..top_heavy, bar_position: :front }) fails CannotStand { name: "Avery" }
 }
 
+test "someone who needs over 45 degrees of lean just to stand bends their knees under a front bar" {
+  tiny = Lifter {
+    ..with_ranges(90, 180, 180),
+    shin_cm: 15.0,
+    thigh_cm: 5.0,
+    torso_cm: 5.0,
+    foot_cm: 80.0,
+  }
+
+  expect Joint.knee.bend(tiny, descend(tiny).standing()) == 0
+
+  front = descend(Lifter { ..tiny, bar_position: :front })
+  expect front.standing().back == 45 * degree and Joint.knee.bend(tiny, front.standing()) > 0
+  expect_sound(front)
+}
+
 test "someone who can't lean at all can't get their weight over the middle of the foot" {
   expect descend(with_ranges(0, 145, 0)) fails CannotStand { name: "Avery" }
 }
@@ -134,7 +150,8 @@ fn expect_landing_last(squat: Squat) {
 }
 
 fn expect_sound(squat: Squat) {
-  expect Joint.knee.bend(squat.lifter, squat.standing()) == 0
+  is_capped = squat.lifter.bar_position is :front and squat.standing().thigh == -45 * degree
+  expect Joint.knee.bend(squat.lifter, squat.standing()) == 0 or is_capped
   expect squat.poses.all(pose => model_offset(squat.lifter, pose).abs() <= 0.2 + 1e-9)
 
   height = model_hip_height(squat.lifter, squat.bottom())
