@@ -3,7 +3,7 @@
 Shows why two lifters look different doing the same squat. It lowers a side-view figure for each,
 keeping the weight of body and bar over the middle of the foot, until no balanced pose is left. It
 names the joint that limits the depth, and saves a side-by-side animated SVG with the bar's trail
-and the leverage at hip and knee.
+and the leverage at hip and knee. Given a goal, it also says what would get each lifter that deep.
 
 ## Running it
 
@@ -36,6 +36,23 @@ and 3 if the output can't be written.
 With `--out /dev/stdout` the animation is printed, and the report goes to standard error. A reader that
 leaves early, as `head` does, then ends the command quietly with 141.
 
+## Aiming for a depth
+
+`--goal N` is a depth of N whole degrees below parallel, from 0 to 45. Everyone still goes down to their
+own bottom. With `--goal 0`, Ana's report gains the pose that she passes through at parallel:
+
+      at the goal: back leans 32°; hip 22 cm, 276 N·m; knee 16 cm, 228 N·m
+
+Ben's gains his shortfall, rounded up to 0.1°, and each change that alone gets him there:
+
+      misses the goal by 9.2°; any one of these would reach it:
+        9° more at the ankle
+        11° more at the hip
+        heel of 30 mm
+
+Those are the fewest whole degrees more at a joint, the lowest heel above his own, and any other bar
+position. Each panel says the same, and has a dashed line from the knee at the goal's thigh angle.
+
 ## Entering lifters
 
 The CSV file has a header, and a row for each lifter. One row will do.
@@ -47,23 +64,36 @@ The CSV file has a header, and a row for each lifter. One row will do.
 | `foot_cm` | heel to toe | 5 to 200 |
 | `body_kg` | | 1 to 1000 |
 | `bar_kg` | the bar with its plates | 0 to 1000 |
-| `ankle_deg` | how far the shin tips forward from upright, with the heel down | 0 to 90 |
+| `ankle_deg` | how far the shin tips forward from upright, with the foot flat | 0 to 90 |
 | `knee_deg` | how far the knee bends from straight | 0 to 180 |
 | `hip_deg` | how far the thigh folds toward the torso from straight | 0 to 180 |
+| `heel_mm` | how far a wedge or a shoe lifts the heel's end above the toe | 0 to 50, whole |
+| `bar_position` | where the bar is carried | `high`, `low` or `front` |
 
-Angles may have up to two decimals.
+Angles may have up to two decimals. The last two columns may be missing or blank, which means 0 and
+`high`. Any other setup follows the name, as in `Ben (low bar, 20 mm heel)`.
+
+A wedge tips the whole foot forward, and the ankle's bend is the shin's lean less that tilt, so it can be
+negative. A heel is refused if it's over a third of the foot's length, or if its tilt plus `ankle_deg` is
+over 90°.
+
+A low bar is 0.15 torso lengths further down the back than a high one. A front bar is a tenth of the
+torso's length ahead of the shoulder, and with it the back leans 45° at most.
 
 ## How sure it is
 
-**Proved,** for every lifter that the table allows, of the poses that are handed to the drawing:
-- In every frame, the center of weight is within 2 mm of the middle of the foot. That distance is
+**Proved,** for every lifter that the table allows and in every setup, of the poses that are handed to
+the drawing:
+- In every frame, the center of weight is within 2 mm of the middle of the sole. That distance is
   added up part by part, and equals a separate formula to within rounding.
-- No joint is past its limit or bent backward, the back is between upright and level, and the hip
+- No joint is past its limit, the knee and the hip don't bend backward, and the shin doesn't lean
+  backward. The back is between upright and level, or within 45° of upright under a front bar. The hip
   isn't below the ankle.
-- The shins and the back are parallel, unless a joint that has run out holds the more upright one.
-  The exception is a lifter who ends on the floor, whose shins may be more upright than the back.
+- The shins and the back are parallel, unless the more upright one is held, by a joint that has run out
+  or by a front bar's 45°. For a lifter who ends on the floor, just two more things may hold the shin:
+  0.01° more would put the hip below the ankle, or the knee is bent exactly as far as at the bottom.
 - The descent starts with the thigh upright or forward of that, skips no depth, and ends without a
-  panic. A lifter is refused only if they have no balanced pose to start from.
+  panic. It refuses a lifter only if they have no balanced pose to start from.
 - Whatever is named, no pose that's within the limits and above the floor is balanced 0.01° lower.
 - If a joint is named, no pose at all within the limits is balanced 0.01° lower. That joint is exactly
   at its limit, and of those that are, it's the one that NOTES.md picks.
@@ -72,25 +102,37 @@ Angles may have up to two decimals.
 - Everyone reaches the bottom on the same frame and leaves it on the same frame, apart from someone
   who can't go down at all.
 
+**Proved** of a goal:
+- Asking for one leaves the squat as it was.
+- Whoever's bottom is at or past it gets one of their own poses, at exactly that depth. Anyone else gets
+  the exact shortfall, before it's rounded.
+- A lifter who differs by just one suggested change is allowed, and their descent reaches the goal.
+  With any fewer degrees or millimeters it doesn't.
+- If any one change that's allowed would reach the goal, it's listed, or a smaller one of its kind is.
+
 **Where the proofs stop:**
 - A pose's angles are whole hundredths of a degree. Nothing is proved of what a viewer blends between
   frames.
 - They look one step below the bottom. Balance may come back further down (see NOTES.md).
-- They share the code's way of turning an angle into a direction, and of working out a joint's height.
-  Both are only tested. What they need of the sine and the cosine, the compiler checks at every angle.
+- They share the code's way of turning an angle into a direction and a heel into a tilt, and of working
+  out a joint's height. Those are only tested. What they need of the sine and the cosine, the compiler
+  checks at every angle.
 - The shares of body weight are taken as given.
 
 **Checked on every run:** that each number in the file is in its allowed range.
 
-**Only tested:** that a lifter starts with straight knees and goes steadily down and up, that
-loosening the named joint gives more depth, that a hip which ends on the floor lands there at the
-bottom and no sooner, the leverage, reading the file, the printed report, that a save is all or
-nothing, and all of the drawing. test/replay.py plays the saved SVG of nine lifters, with its own
-small viewer and no browser. It measures the figures, to see that:
-- bones keep their length, heels stay on the floor, and the figures stay balanced, in step and in
-  their panels
+**Only tested:** that a lifter starts with straight knees (NOTES.md has the one exception) and goes
+steadily down and up, that loosening the named joint gives more depth unless something else holds that
+bone too, that a hip which ends on the floor lands there at the bottom and no sooner, the leverage,
+reading the file, which heels are refused, the printed report and the order of its suggestions, that
+twenty lifters with a goal take under ten seconds, that a save is all or nothing, and all of the
+drawing. test/replay.py plays the saved SVG of sixteen lifters, with its own small viewer and no
+browser. It measures the figures, to see that:
+- bones keep their length, heels stay on the floor or the wedge, the bar is where it's carried with the
+  hand on it, and the figures stay balanced, in step and in their panels
 - the marks, the rings and all the gauges match the figure in every frame, and only the limiting joint
   has a bold ring and a red gauge
-- each panel has its own lifter's name, sizes and verdict, and its figure's depth, lean, bends and
+- each panel has its own lifter's name, sizes, setup and verdict, and its figure's depth, lean, bends and
   leverage
+- a goal adds its dashed line and the report's new lines, one below another, and changes no figure
 - a viewer that can't animate shows the bottom.
