@@ -2,12 +2,7 @@
 
 ## Open questions about the spec
 
-- **May a lifter lean back under a front bar?** With a long torso, short feet, a high heel and a heavy
-  front bar, the weight is ahead of the middle of the foot even when they stand upright. A real lifter
-  would lean back a little. Here neither the back nor the shin ever does, so they're refused as unable
-  to stand, and that setup is never suggested.
-- **Where is the floor for someone on a wedge?** It's still the height of the ankle, which the wedge
-  lifts. So a lifter who ends on the floor sits a few centimeters higher with a heel than without.
+None.
 
 ## Rules that must always hold
 
@@ -26,6 +21,8 @@
 9. If I enter a suggested change, I reach the goal. With a degree or millimeter less I don't, and no
    single change that would get me there is left out.
 10. Asking for a goal never changes my squat.
+11. I take just the seconds that my coach entered to go down.
+12. My tempo never changes my depth, my limit, my leverage or what's suggested to me.
 
 ## Other rules
 
@@ -38,8 +35,11 @@
 - The hip never sinks below the height of the ankle. A lifter who gets that low takes the steepest thigh
   that's still balanced, and the floor is named, and no joint. The knee stops at its last bend on the
   way down, so that the hip lands on the bottom frame.
+- On a wedge the floor is still the ankle's height, so a lifter who ends on it sits a little higher.
 - The squat is seen in one plane: stance width and turned-out knees don't count.
-- The back is one rigid bone, which leans no further than level, and never backward.
+- The back is one rigid bone, which leans no further than level, and never backward. So someone
+  whose front bar puts the weight ahead of the middle of the foot even when they're upright can't stand,
+  and that setup is never suggested.
 - Body weight is shared among the parts as in an average adult. The head and arms ride on the torso,
   so arm length isn't asked for.
 - The ankle is a quarter of the foot's length from the heel. A high bar is a tenth of the torso's length
@@ -50,7 +50,10 @@
 - Lifters start with straight knees. The exception has feet so long that standing takes over 45° of lean:
   under a front bar they start with bent knees, and aren't refused.
 - Lifters are drawn in one row, in the file's order, with one scale for lengths and one for torques.
-- The animation loops every 6 seconds. A viewer that can't animate shows the bottom.
+- Lifters with different tempos still reach the bottom together (rule 6), so the quicker ones stand for
+  longer and set off later. Everyone pauses and comes up together.
+- The loop is 4 seconds longer than the slowest tempo, even if that lifter can't go down at all.
+- A viewer that can't animate shows the bottom.
 - Apart from those at the goal, the numbers in the picture and the report are those at the bottom, which
   needn't be the peak.
 - Someone who misses the goal by less than half a degree can read "stops at parallel" and "misses the
