@@ -1,6 +1,7 @@
 // Compares a finished squat with the depth that the coach is after.
 import ./body { Angle, Pose, degree }
 import ./descent { Squat }
+import ./lifter { Tempo, default_tempo }
 import ./remedies { Change, is_all_that_helps, remedies }
 
 // A depth, in whole degrees below parallel.
@@ -34,12 +35,12 @@ pub fn outcome(squat: Squat, goal: Goal) -> Outcome {
 pub data Attempt { goal: Goal, outcome: Outcome }
 
 // All that's reported and drawn of one lifter.
-pub data Lift { squat: Squat, attempt: Attempt? = none }
+pub data Lift { squat: Squat, down_s: Tempo = default_tempo, attempt: Attempt? = none }
 
-pub fn lift(take squat: Squat, goal: Goal?) -> Lift {
+pub fn lift(take squat: Squat, down_s: Tempo, goal: Goal?) -> Lift {
   // Asking for a goal never changes the squat.
   claim identical(result.squat, old squat)
 
   attempt = goal.map(depth => Attempt { goal: depth, outcome: outcome(squat, depth) })
-  Lift { squat, attempt }
+  Lift { squat, down_s, attempt }
 }

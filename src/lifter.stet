@@ -73,15 +73,25 @@ pub fn Lifter.with_footing(self, heel_mm: HeelHeight, ankle_deg: AnkleRange) -> 
   Lifter { ..self, heel_mm, ankle_deg }
 }
 
+// The whole seconds from standing to the bottom.
+pub type Tempo = Int where 1 <= it <= 10, "must be 1 to 10 seconds"
+pub const default_tempo = 2
+
+// The tempo is kept out of Lifter, so that nothing which solves or measures a pose can read it.
+pub data Entry { lifter: Lifter, down_s: Tempo = default_tempo }
+
 // A blank cell doesn't take a field's default, so the setup is read beside the rest.
-data Row { lifter: Flat<Lifter>, heel_mm: HeelHeight?, bar_position: BarPosition? }
+data Row { lifter: Flat<Lifter>, heel_mm: HeelHeight?, bar_position: BarPosition?, down_s: Tempo? }
 
 Row is csv.Csv
 Lifter is csv.Csv { skip heel_mm, bar_position }
 
-fn Row.with_setup(self) -> Lifter {
+fn Row.with_setup(self) -> Entry {
   lifter = Lifter { ..@lifter.value, bar_position: @bar_position else :high }
-  lifter.with_footing(@heel_mm else 0, lifter.ankle_deg)
+  Entry {
+    lifter: lifter.with_footing(@heel_mm else 0, lifter.ankle_deg),
+    down_s: @down_s else default_tempo,
+  }
 }
 
 pub data NoLifters {}
@@ -90,10 +100,14 @@ pub NoLifters is Shown {
   fn text(self) -> LogLine { "there are no lifters: add a row for each below the header" }
 }
 
-pub fn read_lifters(text: Str) -> List<Lifter> {
+pub fn read_lifters(text: Str) -> List<Entry> {
   claim if succeeds { result.size > 0 }
 
-  options = csv.RecordOptions { allow_missing: ["heel_mm", "bar_position"], trim_cells: true }
+  options = csv.RecordOptions {
+    allow_missing: ["heel_mm", "bar_position", "down_s"],
+    trim_cells: true,
+  }
+
   rows = csv.decode<Row>(text, ',', options)
   if rows.is_empty() { fail NoLifters {} }
   rows.map(row => row.with_setup())

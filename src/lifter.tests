@@ -19,10 +19,14 @@ test "the tilt matches the plain model" (lifter: Lifter) {
   expect lifter.tilt() == model_tilt(lifter)
 }
 
-test "either column of the setup may be there without the other" {
+test "any column of the setup may be there without the others" {
   header = "name,shin_cm,thigh_cm,torso_cm,foot_cm,body_kg,bar_kg,ankle_deg,knee_deg,hip_deg"
   row = "Avery,40,44,50,24,80,100,40,145,135"
-  expect read_lifters("heel_mm,{header}\n 12 ,{row}") == [Lifter { ..average, heel_mm: 12 }]
+  expect read_lifters("heel_mm,{header}\n 12 ,{row}")
+    == [Entry { lifter: Lifter { ..average, heel_mm: 12 } }]
   expect read_lifters("{header},bar_position\n{row}, low")
-    == [Lifter { ..average, bar_position: :low }]
+    == [Entry { lifter: Lifter { ..average, bar_position: :low } }]
+
+  down_s = each(1..=10)
+  expect read_lifters("down_s,{header}\n {down_s} ,{row}") == [Entry { lifter: average, down_s }]
 }

@@ -13,7 +13,8 @@ import ./report { summary }
 data Options {
   // a row for each lifter, below the header
   // name,shin_cm,thigh_cm,torso_cm,foot_cm,body_kg,bar_kg,ankle_deg,knee_deg,hip_deg
-  // to which you may add heel_mm (0 to 50) and bar_position (high, low or front)
+  // to which you may add heel_mm (0 to 50), bar_position (high, low or front)
+  // and down_s (1 to 10)
   lifters: cli.File,
   out: cli.File?,  // where to save the animation, in place of squat.svg
   goal: Goal?,     // a depth to aim for, from 0 to 45 degrees below parallel
@@ -54,11 +55,11 @@ fn main() -> u8 {
     return Failure.bad_command.report("the animation would overwrite the lifters")
   }
 
-  squats = read_lifters(text).map(lifter => descend(lifter)) catch e {
+  squats = read_lifters(text).map(entry => (descend(entry.lifter), entry.down_s)) catch e {
     return Failure.bad_lifter.report("{e}")
   }
 
-  lifts = parallel.map(squats, squat => lift(squat, options.goal))
+  lifts = parallel.map(squats, ((squat, down_s)) => lift(squat, down_s, options.goal))
   save_and_report(lifts, output) catch e { return Failure.lost_output.report("{e}") }
 
   0

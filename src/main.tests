@@ -17,6 +17,12 @@ fn with_setups(rows: [Str], scene: fn()) {
   scenarios.run(main, autostart: false, files: [("team.csv", team)], scene)
 }
 
+// The same, for rows that end with a setup and a tempo.
+fn with_tempos(rows: [Str], scene: fn()) {
+  team = "{header},heel_mm,bar_position,down_s\n{rows.join("\n")}\n"
+  scenarios.run(main, autostart: false, files: [("team.csv", team)], scene)
+}
+
 fn expect_refusal(rows: [Str], message: Str) {
   with_team(rows, () => {
     expect run_command("team.csv") == CommandResult { exit_code: 1, stderr: "squat: {message}\n" }
@@ -115,6 +121,64 @@ test "a bad setup is refused" with scenarios {
   )
   with_setups(["{ana},0,high", row], () => {
     expect run_command("team.csv") == CommandResult { exit_code: 1, stderr: "squat: {message}\n" }
+    expect read_file("squat.svg") is none
+  })
+}
+
+test "a tempo other than 2 follows the name, and changes nothing else in the report"
+    with scenarios {
+  (ana_s, ben_s, ana_is, ben_is) = each(
+    ("", "2", "Ana is", "Ben is"),
+    ("5", " ", "Ana (5 s down) is", "Ben is"),
+    ("10", "10", "Ana (10 s down) is", "Ben (10 s down) is"),
+    ("1", "3", "Ana (1 s down) is", "Ben (3 s down) is"),
+  )
+  stdout = ana_and_ben.replace("Ana is", ana_is).replace("Ben is", ben_is)
+  team = "{header},down_s\n{ana},{ana_s}\n{ben},{ben_s}\n"
+  scenarios.run(main, autostart: false, files: [("team.csv", team)], () => {
+    expect run_command("team.csv") == CommandResult { stdout }
+  })
+}
+
+test "a tempo comes last in the setup, and is never suggested" with scenarios {
+  stdout = """
+    Ben (low bar, 20 mm heel, 4 s down) is limited by the ankle: stops 9° above parallel, back leans 54°
+      ankle          36° of 36°      <- the limit
+      knee           121.5° of 145°
+      hip            135° of 135°    ran out too
+      hip leverage   27 cm, 338 N·m
+      knee leverage  21 cm, 291 N·m
+      misses the goal by 9.1°; any one of these would reach it:
+        9° more at the ankle
+        11° more at the hip
+        heel of 48 mm
+        front bar
+
+    Ben (front bar, 25 mm heel, 1 s down) is limited by the hip: stops 8° below parallel, back leans 37°
+      ankle          36° of 36°      ran out too
+      knee           139.6° of 145°
+      hip            135° of 135°    <- the limit
+      hip leverage   26 cm, 329 N·m
+      knee leverage  22 cm, 302 N·m
+      at the goal: back leans 40°; hip 28 cm, 349 N·m; knee 21 cm, 288 N·m
+
+    """
+  with_tempos(["{ben},20,low,4", "{ben},25,front,1"], () => {
+    expect run_command("team.csv --goal 0") == CommandResult { stdout }
+  })
+}
+
+test "a tempo that isn't 1 to 10 whole seconds is refused" with scenarios {
+  (down_s, problem) = each(
+    ("0", "must be 1 to 10 seconds"),
+    ("11", "must be 1 to 10 seconds"),
+    ("-2", "must be 1 to 10 seconds"),
+    ("2.5", "must be a whole number"),
+    ("slow", "must be a whole number"),
+  )
+  with_tempos(["{ana},,,5", "{ben},,,{down_s}"], () => {
+    expect run_command("team.csv")
+      == CommandResult { exit_code: 1, stderr: "squat: down_s: {problem}, on line 3\n" }
     expect read_file("squat.svg") is none
   })
 }

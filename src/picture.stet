@@ -42,9 +42,9 @@ fn largest_scale(squat: Squat) -> F64 {
   min(stage_width / 2.0 / half_width, stage_height / height)
 }
 
-fn heading(squat: Squat) -> Html {
-  lifter = squat.lifter
-  setup: Html = if setup_text(lifter) is some(text) {
+fn heading(lift: Lift) -> Html {
+  lifter = lift.squat.lifter
+  setup: Html = if setup_text(lift) is some(text) {
     " · <tspan class='setup'>{text}</tspan>"
   } else {
     ""
@@ -106,7 +106,7 @@ fn panel(lift: Lift, position: Size, panel_height: Int, scale: F64, full_nm: F64
   """
     <g class='lifter {tint.name}' transform='translate({position * panel_width + half})'>
     <rect class='card' x='{6 - half}' y='6' width='{panel_width - 12}' height='{panel_height - 12}' rx='12'/>
-    {heading(squat)}
+    {heading(lift)}
     <g class='stage' transform='translate(0 {floor_y}) scale({scale.round_to(4)} {-scale.round_to(4)})'>
     {figure(squat)}
     {plumb_line(squat)}

@@ -1,11 +1,15 @@
 import ./descent { descend }
 import ./goal { lift }
-import ./lifter { Lifter }
+import ./lifter { Lifter, Tempo }
 import ./samples { average }
 
-test "any lifter who can stand is drawn with finite numbers" (lifter: Lifter, goal: Goal?) {
+test "any lifter who can stand is drawn with finite numbers" (
+  lifter: Lifter,
+  down_s: Tempo,
+  goal: Goal?,
+) {
   squat = descend(Lifter { ..lifter, name: "Avery" }) catch _ { return }
-  svg = picture([lift(squat, goal)])
+  svg = picture([lift(squat, down_s, goal)])
   expect not svg.contains("NaN") and not svg.contains("inf")
 }
 

@@ -4,7 +4,7 @@ import ./body { Angle, Lever, Pose, degree, hip_lever, in_degrees, knee_lever }
 import ./descent { Squat }
 import ./goal { Lift, Outcome }
 import ./joints { Joint }
-import ./lifter { Lifter }
+import ./lifter { Lifter, default_tempo }
 import ./remedies { Change }
 
 fn whole(number: F64) -> Int {
@@ -15,10 +15,12 @@ fn whole(number: F64) -> Int {
 fn degrees_text(angle: Angle) -> Text { "{in_degrees(angle).round_to(1) + 0.0}°" }
 
 // Returns the parts of the setup that aren't the default, or none if it all is.
-pub fn setup_text(lifter: Lifter) -> Text? {
+pub fn setup_text(lift: Lift) -> Text? {
+  lifter = lift.squat.lifter
   var parts = List<Text>()
   if lifter.bar_position is not :high { parts.push("{lifter.bar_position.name} bar") }
   if lifter.heel_mm > 0 { parts.push("{lifter.heel_mm} mm heel") }
+  if lift.down_s != default_tempo { parts.push("{lift.down_s} s down") }
   if parts.is_empty() { none } else { parts.join(", ") }
 }
 
@@ -102,7 +104,7 @@ pub fn summary(lift: Lift) -> Text {
 
   rows.push(["  hip leverage", lever_text(hip_lever(lifter, bottom))])
   rows.push(["  knee leverage", lever_text(knee_lever(lifter, bottom))])
-  who = if setup_text(lifter) is some(setup) { "{lifter.name} ({setup})" } else { lifter.name }
+  who = if setup_text(lift) is some(setup) { "{lifter.name} ({setup})" } else { lifter.name }
   headline = "{who} is {limit_text(squat)}: stops {depth_text(squat)}, {lean_text(bottom)}"
   ending = if lift.attempt is some(attempt) { goal_lines(lifter, attempt.outcome) } else { "" }
   "{headline}\n{unicode.format_table(rows, [:left, :left, :left])}{ending}"
