@@ -10,7 +10,7 @@ import ./descent { Squat }
 import ./joints { Joint }
 import ./lifter { Lifter }
 import ./svg { animate, number, pair, rotating }
-import ./timeline { Frame, bottom_frame, pose_at }
+import ./timeline { Frame, Timeline }
 
 const empty_bar_kg = 20.0
 
@@ -36,7 +36,7 @@ fn tipped(lifter: Lifter, origin: Point, content: Html) -> Html {
 }
 
 // Chains what `draw` gives for the bone above each joint, with `top` at the shoulder.
-fn jointed(squat: Squat, top: Html, draw: fn(Joint) -> Html) -> Html {
+fn jointed(squat: Squat, timeline: Timeline, top: Html, draw: fn(Joint) -> Html) -> Html {
   var chain = top
   for joint in reverse Joint.all {
     length = number(bone_length(squat.lifter, joint))
@@ -44,8 +44,9 @@ fn jointed(squat: Squat, top: Html, draw: fn(Joint) -> Html) -> Html {
     // Angles run counterclockwise. The knee folds that way, and the ankle and the hip the other.
     direction = if joint is :knee { 1.0 } else { -1.0 }
     chain = rotating(
+      timeline,
       "{draw(joint)}\n<g transform='translate(0 {length})'>{chain}</g>",
-      frame => direction * in_degrees(joint.bend(squat.lifter, pose_at(squat, frame))),
+      frame => direction * in_degrees(joint.bend(squat.lifter, timeline.pose_at(squat, frame))),
     )
   }
 
@@ -69,8 +70,8 @@ fn flesh(lifter: Lifter, joint: Joint) -> Html {
     """
 }
 
-fn ring_opacity(squat: Squat, joint: Joint, frame: Frame) -> F64 {
-  if joint.bend(squat.lifter, pose_at(squat, frame)) == joint.range(squat.lifter) {
+fn ring_opacity(squat: Squat, timeline: Timeline, joint: Joint, frame: Frame) -> F64 {
+  if joint.bend(squat.lifter, timeline.pose_at(squat, frame)) == joint.range(squat.lifter) {
     1.0
   } else {
     0.0
@@ -78,13 +79,14 @@ fn ring_opacity(squat: Squat, joint: Joint, frame: Frame) -> F64 {
 }
 
 // A joint has a ring while it's at its limit, which is bold if it's the one that limits the depth.
-fn bone(squat: Squat, joint: Joint) -> Html {
+fn bone(squat: Squat, timeline: Timeline, joint: Joint) -> Html {
   weight: Literal = if squat.limit == :joint(joint) { "bold" } else { "faint" }
-  blink = animate("opacity", frame => ring_opacity(squat, joint, frame))
+  still = ring_opacity(squat, timeline, joint, timeline.bottom_frame())
+  blink = animate(timeline, "opacity", frame => ring_opacity(squat, timeline, joint, frame))
   """
     <line class='bone' y2='{number(bone_length(squat.lifter, joint))}'/>
     <g transform='scale({number(girth(squat.lifter))})'><circle class='joint' r='2.2'/>
-    <circle class='ring {weight}' r='4.6' opacity='{ring_opacity(squat, joint, bottom_frame)}'>
+    <circle class='ring {weight}' r='4.6' opacity='{still}'>
     {blink}</circle></g>
     """
 }
@@ -128,11 +130,11 @@ fn foot_on_wedge(squat: Squat) -> Html {
   "<polygon class='wedge' points='{corners.join(" ")}'/>{foot}"
 }
 
-pub fn figure(squat: Squat) -> Html {
+pub fn figure(squat: Squat, timeline: Timeline) -> Html {
   lifter = squat.lifter
   """
     {foot_on_wedge(squat)}
-    {jointed(squat, head_and_arm(lifter), joint => flesh(lifter, joint))}
-    {jointed(squat, barbell(lifter), joint => bone(squat, joint))}
+    {jointed(squat, timeline, head_and_arm(lifter), joint => flesh(lifter, joint))}
+    {jointed(squat, timeline, barbell(lifter), joint => bone(squat, timeline, joint))}
     """
 }

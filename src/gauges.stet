@@ -5,7 +5,7 @@ import ./descent { Squat }
 import ./joints { Joint }
 import ./report { bend_text, lever_text }
 import ./svg { animate, number }
-import ./timeline { Frame, bottom_frame, pose_at }
+import ./timeline { Frame, Timeline }
 
 const row_height = 20
 const full_width = 160.0
@@ -21,42 +21,76 @@ pub fn peak_torque_nm(squat: Squat) -> F64 {
   peak
 }
 
-fn gauge(row: Int, style: Literal, label: Str, reading: Str, fill: fn(Frame) -> F64) -> Html {
+fn gauge(
+  timeline: Timeline,
+  row: Int,
+  style: Literal,
+  label: Str,
+  reading: Str,
+  fill: fn(Frame) -> F64,
+) -> Html {
   """
     <g class='gauge {style}' transform='translate(0 {row * row_height})'>
     <text class='label' x='-100'>{label}</text><text class='reading' x='78'>{reading}</text>
     <rect class='track' x='-90' y='-10' height='11' width='{full_width}'/>
-    <rect class='fill' x='-90' y='-10' height='11' width='{number(full_width * fill(bottom_frame))}'>
-    {animate("width", frame => full_width * fill(frame))}</rect></g>
+    <rect class='fill' x='-90' y='-10' height='11' width='{number(full_width * fill(timeline.bottom_frame()))}'>
+    {animate(timeline, "width", frame => full_width * fill(frame))}</rect></g>
 
     """
 }
 
 // It shows how much of the joint's range is used, so it's full at the limit even if that's 0. On a
 // wedge the ankle's bend can be negative, which uses none.
-fn bend_gauge(row: Int, squat: Squat, joint: Joint) -> Html {
+fn bend_gauge(timeline: Timeline, row: Int, squat: Squat, joint: Joint) -> Html {
   range = joint.range(squat.lifter)
   style: Literal = if squat.limit == :joint(joint) { "limiting" } else { "bend" }
-  gauge(row, style, "{joint.name} bend", bend_text(squat, joint), frame => {
-    bend = joint.bend(squat.lifter, pose_at(squat, frame))
+  gauge(timeline, row, style, "{joint.name} bend", bend_text(squat, joint), frame => {
+    bend = joint.bend(squat.lifter, timeline.pose_at(squat, frame))
     if bend == range { 1.0 } else if bend < 0 { 0.0 } else { F64(bend) / F64(range) }
   })
 }
 
-fn lever_gauge(row: Int, name: Literal, full_nm: F64, lever_at: fn(Frame) -> Lever) -> Html {
-  gauge(row, name, "{name} leverage", lever_text(lever_at(bottom_frame)), frame => {
-    lever_at(frame).torque_nm().abs() / full_nm
-  })
+fn lever_gauge(
+  timeline: Timeline,
+  row: Int,
+  name: Literal,
+  full_nm: F64,
+  lever_at: fn(Frame) -> Lever,
+) -> Html {
+  gauge(
+    timeline,
+    row,
+    name,
+    "{name} leverage",
+    lever_text(lever_at(timeline.bottom_frame())),
+    frame => { lever_at(frame).torque_nm().abs() / full_nm },
+  )
 }
 
 // `full_nm` is the torque that fills a leverage gauge, which has to be the same for all lifters.
-pub fn gauges(squat: Squat, full_nm: F64) -> Html {
+pub fn gauges(squat: Squat, timeline: Timeline, full_nm: F64) -> Html {
   require full_nm > 0.0  // The weight is ahead of the ankle, so even standing takes some torque.
 
   lifter = squat.lifter
   var rows = List<Html>()
-  for row, joint in Joint.all { rows.push(bend_gauge(row, squat, joint)) }
-  rows.push(lever_gauge(3, "hip", full_nm, frame => hip_lever(lifter, pose_at(squat, frame))))
-  rows.push(lever_gauge(4, "knee", full_nm, frame => knee_lever(lifter, pose_at(squat, frame))))
+  for row, joint in Joint.all { rows.push(bend_gauge(timeline, row, squat, joint)) }
+  rows.push(
+    lever_gauge(
+      timeline,
+      3,
+      "hip",
+      full_nm,
+      frame => hip_lever(lifter, timeline.pose_at(squat, frame)),
+    )
+  )
+  rows.push(
+    lever_gauge(
+      timeline,
+      4,
+      "knee",
+      full_nm,
+      frame => knee_lever(lifter, timeline.pose_at(squat, frame)),
+    )
+  )
   "<g class='gauge'><text class='reading note' x='78' y='-17'>at the bottom</text></g>\n{rows}"
 }

@@ -369,6 +369,21 @@ test "the animation is saved as squat.svg, or where --out says" with scenarios {
   })
 }
 
+test "the loop is four seconds longer than the slowest tempo, at 25 frames a second"
+    with scenarios {
+  (tempos, seconds) = each(("5", 9), ("1", 5), ("", 6), ("1,", 6), ("1,10,3", 14))
+  rows = tempos.split(',').map(down_s => "{ana},,,{down_s}")
+  with_tempos(rows.map(row => row[..]), () => {
+    expect run_command("team.csv").exit_code == 0
+    svg = read_file("squat.svg") else panic("it was saved")
+    animations = svg.split('<').filter(tag => tag.starts_with("animate"))
+    expect animations.size > 0
+    for tag in animations {
+      expect tag.contains(" dur='{seconds}s' ") and tag.count(";") == 25 * seconds
+    }
+  })
+}
+
 test "a name can't add markup" with scenarios {
   with_team(["<b>Cy & Di,42,38,54,25,70,80,36,145,135"], () => {
     expect run_command("team.csv").exit_code == 0

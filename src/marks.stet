@@ -5,10 +5,10 @@ import ./body { Angle, Lever, Pose, center_of_weight, hip_lever, knee_lever, ske
 import ./descent { Squat }
 import ./figure { girth }
 import ./svg { animate, moving, number, pair }
-import ./timeline { Frame, bottom_frame, last_frame, pose_at }
+import ./timeline { Frame, Timeline }
 
 // The line above the middle of the foot, and the center of weight that rides down it.
-pub fn plumb_line(squat: Squat) -> Html {
+pub fn plumb_line(squat: Squat, timeline: Timeline) -> Html {
   lifter = squat.lifter
   symbol: Html = """
     <g transform='scale({number(girth(lifter))})'><circle class='weight' r='2.8'/>
@@ -16,14 +16,17 @@ pub fn plumb_line(squat: Squat) -> Html {
     """
   """
     <line class='plumb' y2='{number(skeleton(lifter, squat.standing()).bar.y)}'/>
-    {moving(symbol, frame => center_of_weight(lifter, pose_at(squat, frame)))}
+    {moving(timeline, symbol, frame => center_of_weight(lifter, timeline.pose_at(squat, frame)))}
     """
 }
 
 // The bar's whole path is drawn faintly, and is inked in as the bar goes down it.
-pub fn bar_trail(squat: Squat) -> Html {
-  path =
-    List.filled_by(bottom_frame + 1, frame => skeleton(squat.lifter, pose_at(squat, frame)).bar)
+pub fn bar_trail(squat: Squat, timeline: Timeline) -> Html {
+  bottom_frame = timeline.bottom_frame()
+  path = List.filled_by(
+    bottom_frame + 1,
+    frame => skeleton(squat.lifter, timeline.pose_at(squat, frame)).bar,
+  )
   var traveled: List<F64> = [0.0]
   for frame in 1..path.size {
     traveled.push(traveled[frame - 1] + (path[frame] - path[frame - 1]).length())
@@ -31,7 +34,8 @@ pub fn bar_trail(squat: Squat) -> Html {
 
   // One dash is as long as the path, and is pulled back by the distance that's left to go.
   total = traveled[bottom_frame]
-  growth = animate("stroke-dashoffset", frame => total - traveled[min(frame, bottom_frame)])
+  growth =
+    animate(timeline, "stroke-dashoffset", frame => total - traveled[min(frame, bottom_frame)])
   points = path.map(point => pair(point)).join(" ")
   """
     <polyline class='trail ahead' points='{points}'/>
@@ -42,11 +46,14 @@ pub fn bar_trail(squat: Squat) -> Html {
 
 // A dashed line from the knee, at the goal's thigh angle. It runs on past the hip, as far as the
 // floor and the stage's edge allow. That edge is `half_width` behind the middle of the foot.
-pub fn goal_line(squat: Squat, thigh: Angle, half_width: F64) -> Html {
+pub fn goal_line(squat: Squat, timeline: Timeline, thigh: Angle, half_width: F64) -> Html {
   lifter = squat.lifter
   at_goal = skeleton(lifter, Pose { shin: 0, thigh, back: 0 })
   span = at_goal.hip - at_goal.knee
-  knees = List.filled_by(last_frame + 1, frame => skeleton(lifter, pose_at(squat, frame)).knee)
+  knees = List.filled_by(
+    timeline.last_frame() + 1,
+    frame => skeleton(lifter, timeline.pose_at(squat, frame)).knee,
+  )
 
   var spans = 1.4
   for knee in knees {
@@ -59,28 +66,29 @@ pub fn goal_line(squat: Squat, thigh: Angle, half_width: F64) -> Html {
     <line class='goal' x2='{number(end.x)}' y2='{number(end.y)}' stroke-width='{number(0.9 * unit)}'
       stroke-dasharray='{number(2.5 * unit)}'/>
     """
-  moving(line, frame => knees[frame])
+  moving(timeline, line, frame => knees[frame])
 }
 
 // A level line from the joint to the line of the weight that it carries, which is an arrow.
-fn lever_mark(name: Literal, unit: F64, lever_at: fn(Frame) -> Lever) -> Html {
-  levers = List.filled_by(last_frame + 1, frame => lever_at(frame))
+fn lever_mark(timeline: Timeline, name: Literal, unit: F64, lever_at: fn(Frame) -> Lever) -> Html {
+  levers = List.filled_by(timeline.last_frame() + 1, frame => lever_at(frame))
   spans = levers.map(lever => lever.load.center.x - lever.joint.x)
   arrow = moving(
+    timeline,
     "<path transform='scale({number(unit)})' d='M0 -1L3 4.5H1V9H-1V4.5H-3Z'/>",
     frame => vec2(spans[frame], 0.0),
   )
   line: Html = """
-    <line class='{name}-arm' x2='{number(spans[bottom_frame])}'>
-    {animate("x2", frame => spans[frame])}</line>
+    <line class='{name}-arm' x2='{number(spans[timeline.bottom_frame()])}'>
+    {animate(timeline, "x2", frame => spans[frame])}</line>
     """
-  "<g class='lever {name}'>{moving("{line}{arrow}", frame => levers[frame].joint)}</g>"
+  "<g class='lever {name}'>{moving(timeline, "{line}{arrow}", frame => levers[frame].joint)}</g>"
 }
 
-pub fn lever_marks(squat: Squat) -> Html {
+pub fn lever_marks(squat: Squat, timeline: Timeline) -> Html {
   lifter = squat.lifter
   """
-    {lever_mark("hip", girth(lifter), frame => hip_lever(lifter, pose_at(squat, frame)))}
-    {lever_mark("knee", girth(lifter), frame => knee_lever(lifter, pose_at(squat, frame)))}
+    {lever_mark(timeline, "hip", girth(lifter), frame => hip_lever(lifter, timeline.pose_at(squat, frame)))}
+    {lever_mark(timeline, "knee", girth(lifter), frame => knee_lever(lifter, timeline.pose_at(squat, frame)))}
     """
 }

@@ -11,6 +11,7 @@ import ./report {
   change_text, depth_text, from_parallel, lean_text, levers_text, miss_text, limit_text, setup_text,
 }
 import ./svg { number }
+import ./timeline { Timeline, timelines_for }
 
 // These are in pixels.
 const panel_width = 420
@@ -93,10 +94,17 @@ fn goal_key(goal: Goal) -> Html {
 }
 
 // The panel's origin is at the top, over the middle of the foot.
-fn panel(lift: Lift, position: Size, panel_height: Int, scale: F64, full_nm: F64) -> Html {
+fn panel(
+  lift: Lift,
+  timeline: Timeline,
+  position: Size,
+  panel_height: Int,
+  scale: F64,
+  full_nm: F64,
+) -> Html {
   squat = lift.squat
   dashed: Html = if lift.attempt is some(attempt) {
-    goal_line(squat, thigh_at(attempt.goal), stage_width / 2.0 / scale)
+    goal_line(squat, timeline, thigh_at(attempt.goal), stage_width / 2.0 / scale)
   } else {
     ""
   }
@@ -108,15 +116,15 @@ fn panel(lift: Lift, position: Size, panel_height: Int, scale: F64, full_nm: F64
     <rect class='card' x='{6 - half}' y='6' width='{panel_width - 12}' height='{panel_height - 12}' rx='12'/>
     {heading(lift)}
     <g class='stage' transform='translate(0 {floor_y}) scale({scale.round_to(4)} {-scale.round_to(4)})'>
-    {figure(squat)}
-    {plumb_line(squat)}
-    {bar_trail(squat)}
+    {figure(squat, timeline)}
+    {plumb_line(squat, timeline)}
+    {bar_trail(squat, timeline)}
     {dashed}
-    {lever_marks(squat)}
+    {lever_marks(squat, timeline)}
     </g>
     <path class='floor' d='M{20 - half} {floor_y + 1}H{half - 20}'/>
     {verdict(squat)}
-    <g transform='translate(0 {floor_y + 100})'>{gauges(squat, full_nm)}</g>
+    <g transform='translate(0 {floor_y + 100})'>{gauges(squat, timeline, full_nm)}</g>
     <g class='outcome'>{outcome_rows(lift)}</g>
     </g>
 
@@ -131,7 +139,11 @@ pub fn picture(lifts: [Lift]) -> Text {
   full_nm = lifts.map(lift => peak_torque_nm(lift.squat)).max() else panic("there's a lifter")
   most_lines = lifts.map(lift => outcome_lines(lift).size).max() else panic("there's a lifter")
   panel_height = gauges_end_y + most_lines * line_height
-  panels = List.filled_by(lifts.size, at => panel(lifts[at], at, panel_height, scale, full_nm))
+  timelines = timelines_for(lifts.map(lift => lift.down_s))
+  panels = List.filled_by(
+    lifts.size,
+    at => panel(lifts[at], timelines[at], at, panel_height, scale, full_nm),
+  )
 
   goal = lifts[0].attempt?.goal
   key: Html = if goal is some(depth) { goal_key(depth) } else { "" }

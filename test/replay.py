@@ -11,8 +11,8 @@ from functools import cache
 Lifter = namedtuple(
     "Lifter",
     "name shin_cm thigh_cm torso_cm foot_cm body_kg bar_kg ankle_deg knee_deg hip_deg "
-    "heel_mm bar_position",
-    defaults=[0, "high"])
+    "heel_mm bar_position down_s",
+    defaults=[0, "high", 2])
 STUCK = Lifter("Can't go down", 40, 44, 50, 24, 80, 100, 0, 0, 135)
 
 # Each lifter, and what stops them.
@@ -34,6 +34,11 @@ TEAM = {
     Lifter("Fused on a wedge", 40, 44, 50, 24, 80, 100, 0, 145, 135, 45, "low"): "ankle",
     Lifter("Floor on a wedge", 30, 55, 50, 24, 80, 100, 60, 180, 180, 50, "front"): "floor",
 }
+
+# The same lifters again, with every tempo among them.
+PACED = {lifter._replace(down_s=down_s): limit for (lifter, limit), down_s in zip(
+    TEAM.items(), [5, 1, 10, 3, 7, 1, 2, 9, 4, 6, 1, 8, 10, 2, 1, 10], strict=True)}
+LIMITS = TEAM | PACED
 SVG = "{http://www.w3.org/2000/svg}"
 
 
@@ -230,7 +235,7 @@ def check_rings(lifter, stage, frame, style):
         assert animated(ring, "opacity", frame) == int(is_at_limit), "the wrong joint is ringed"
         assert is_red(style[ring]["stroke"])
         is_bold = float(style[ring]["stroke-width"]) > 2
-        assert is_bold == (name == TEAM[lifter]), "the wrong ring is bold"
+        assert is_bold == (name == LIMITS[lifter]), "the wrong ring is bold"
 
 
 def gauge_for(panel, label):
@@ -248,7 +253,7 @@ def check_bend_gauges(lifter, panel, played, bottom_frame, style):
         for number, measured in zip(shown, [bottom_bend, limit]):
             assert abs(float(number) - measured) < 0.05 + 1e-9, reading.text
         for part in label, reading, fill:
-            assert is_red(style[part]["fill"]) == (name == TEAM[lifter]), "the wrong gauge is red"
+            assert is_red(style[part]["fill"]) == (name == LIMITS[lifter]), "the wrong gauge is red"
         for frame, (_, bend, _) in enumerate(frames):
             share = animated(fill, "width", frame) / float(track.get("width"))
             used = 0 if bend < -1e-9 else bend / limit if limit else 1
@@ -286,13 +291,13 @@ def torques(lifter, stage, frame):
             sum(kg * 9.80665 * (points[1] - at).real / 100 for kg, at in loads[:5]))
 
 
-def check_lever_gauges(root, stages, frame_count, bottom_frame):
+def check_lever_gauges(team, root, stages, frame_count, bottom_frame):
     played = [[torques(lifter, stage, frame) for frame in range(frame_count)]
-              for lifter, stage in zip(TEAM, stages)]
+              for lifter, stage in zip(team, stages)]
     peak = max(abs(torque) for frames in played for both in frames for torque in both)
     for which, name in enumerate(["hip", "knee"]):
         gauges = root.findall(f".//*[@class='gauge {name}']")
-        assert len(gauges) == len(TEAM)
+        assert len(gauges) == len(team)
         for gauge, frames in zip(gauges, played):
             _, reading, track, fill = gauge
             assert abs(int(reading.text.split()[2]) - frames[bottom_frame][which]) < 0.6
@@ -307,10 +312,10 @@ def check_words(lifter, panel, stage, bottom_frame):
     assert name == lifter.name
     assert lengths == (f"shin {lifter.shin_cm} · thigh {lifter.thigh_cm} · "
                        f"torso {lifter.torso_cm} · foot {lifter.foot_cm} cm")
-    setup = ", ".join(part for part in [f"{lifter.bar_position} bar", f"{lifter.heel_mm} mm heel"]
-                      if part not in ["high bar", "0 mm heel"])
+    parts = [f"{lifter.bar_position} bar", f"{lifter.heel_mm} mm heel", f"{lifter.down_s} s down"]
+    setup = ", ".join(part for part in parts if part not in ["high bar", "0 mm heel", "2 s down"])
     assert loads == f"body {lifter.body_kg} kg · bar {lifter.bar_kg} kg{setup and ' · '}{setup}"
-    assert verdict == f"limited by the {TEAM[lifter]}"
+    assert verdict == f"limited by the {LIMITS[lifter]}"
 
     _, thigh, back = angles(stage, bottom_frame)
     below = round(thigh - 90)
@@ -384,6 +389,20 @@ def bottom_frames(stage, frame_count):
     return [frame for frame, height in enumerate(hips) if height == min(hips)]
 
 
+def check_tempo(lifter, stage, frame_count, bottom_frame):
+    """Checks that the thigh eases down in the lifter's own seconds, pauses, and is up in two."""
+    top, bottom = (angles(stage, frame)[1] for frame in [0, bottom_frame])
+    start = bottom_frame - 25 * lifter.down_s
+    assert frame_count - 1 == bottom_frame + 38 + 50
+    for frame in range(frame_count):
+        share = min((frame - start) / (25 * lifter.down_s), (frame_count - 1 - frame) / 50, 1)
+        if share <= 0:
+            assert joints(stage, frame) == joints(stage, 0), "the lifter should be standing"
+        else:
+            due = top + (bottom - top) * (3 * share ** 2 - 2 * share ** 3)
+            assert -1e-9 < due - angles(stage, frame)[1] < 0.01 + 1e-9, "the lifter is off tempo"
+
+
 def check_goal_line(lifter, stage, goal, frame_count):
     scale = float(re.search(r"scale\((\S+)", stage.get("transform"))[1])
     for frame in range(frame_count):
@@ -412,8 +431,8 @@ def check_outcome(panel, added):
     assert rows[-1] + 8 <= float(card.get("y")) + float(card.get("height")), "it's off the card"
 
 
-def check_goal(plain, plain_report, goal, frame_count):
-    """Checks that a goal only adds to the report and to the picture."""
+def check_goal(team, plain, plain_report, goal, frame_count):
+    """Checks that a goal only adds to the report and to the picture, and returns that report."""
     root, report = play("--goal", str(goal))
     check_page(root)
     [legend] = with_class(root, "legend")
@@ -422,7 +441,7 @@ def check_goal(plain, plain_report, goal, frame_count):
     assert legend[-1].text == f"thigh's angle at the goal, {depth} parallel"
 
     for lifter, panel, plain_panel, lines, plain_lines in zip(
-            TEAM, with_class(root, "lifter"), with_class(plain, "lifter"), report, plain_report,
+            team, with_class(root, "lifter"), with_class(plain, "lifter"), report, plain_report,
             strict=True):
         assert lines[:6] == plain_lines, "the goal changed the report"
         check_outcome(panel, lines[6:])
@@ -431,6 +450,7 @@ def check_goal(plain, plain_report, goal, frame_count):
         assert ([xml.tostring(part).strip() for part in stage if not with_class(part, "goal")]
                 == [xml.tostring(part).strip() for part in plain_stage]), "the goal changed a squat"
         assert stage.attrib == plain_stage.attrib
+    return report
 
 
 def check_page(root):
@@ -449,32 +469,34 @@ def play(*options):
     return xml.parse("squat.svg").getroot(), [part.splitlines() for part in report.split("\n\n")]
 
 
-def main():
+def check_team(team, loop_s):
+    """Checks one picture of them all. Returns their reports, without a goal and with each."""
     with open("team.csv", "w") as file:
-        file.writelines(",".join(map(str, row)) + "\n" for row in [Lifter._fields, *TEAM])
+        file.writelines(",".join(map(str, row)) + "\n" for row in [Lifter._fields, *team])
     root, report = play()
 
     # Everything runs on one clock, and is drawn to one scale.
     [(duration, repeats, frame_count)] = {
         (node.get("dur"), node.get("repeatCount"), node.get("values").count(";") + 1)
         for node in root.iter() if node.get("values")}
-    assert (duration, repeats) == ("6s", "indefinite")
+    assert (duration, repeats, frame_count) == (f"{loop_s}s", "indefinite", 25 * loop_s + 1)
     stages = root.findall(".//*[@class='stage']")
-    assert len(stages) == len(TEAM) and len({stage.get("transform") for stage in stages}) == 1
+    assert len(stages) == len(team) and len({stage.get("transform") for stage in stages}) == 1
 
     panels = with_class(root, "lifter")
     check_row(root, panels)
 
     style = styles(root)
     bottom = bottom_frames(stages[0], frame_count)
-    for lifter, panel in zip(TEAM, panels, strict=True):
+    for lifter, panel in zip(team, panels, strict=True):
         print(lifter.name)
         [stage] = with_class(panel, "stage")
         check_words(lifter, panel, stage, bottom[0])
         check_staging(panel, stage, frame_count)
         check_footing(lifter, stage)
-        expected = list(range(frame_count)) if lifter == STUCK else bottom
+        expected = list(range(frame_count)) if lifter.name == STUCK.name else bottom
         assert bottom_frames(stage, frame_count) == expected, "the lifters are out of step"
+        check_tempo(lifter, stage, frame_count, bottom[0])
         for half_frames in range(2 * frame_count - 1):
             check_pose(lifter, stage, half_frames / 2)
         for frame in range(frame_count):
@@ -485,13 +507,19 @@ def main():
         played = [bends(lifter, stage, frame) for frame in range(frame_count)]
         check_bend_gauges(lifter, panel, played, bottom[0], style)
         check_lever_readings(lifter, panel, stage, bottom[0], style)
-    check_lever_gauges(root, stages, frame_count, bottom[0])
+    check_lever_gauges(team, root, stages, frame_count, bottom[0])
     check_still(root, bottom[0])
     check_legend(root, stages[0], style)
     check_page(root)
     assert not with_class(root, "goal")
-    for goal in 0, 45:
-        check_goal(root, report, goal, frame_count)
+    return [report] + [check_goal(team, root, report, goal, frame_count) for goal in [0, 45]]
+
+
+def main():
+    for usual, paced in zip(check_team(TEAM, 6), check_team(PACED, 14), strict=True):
+        for lines, paced_lines in zip(usual, paced, strict=True):
+            assert lines[0].partition(" is ")[2] == paced_lines[0].partition(" is ")[2]
+            assert lines[1:] == paced_lines[1:], "a tempo changed the report"
 
 
 main()
