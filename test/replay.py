@@ -5,8 +5,8 @@ import os
 import re
 import subprocess
 import xml.etree.ElementTree as xml
-from collections import namedtuple
-from functools import cache
+from collections import defaultdict, namedtuple
+from functools import cache, lru_cache
 
 Lifter = namedtuple(
     "Lifter",
@@ -78,9 +78,14 @@ def is_red(color):
     return red > 3 * max(green, blue)
 
 
+@cache
+def values_of(animation):
+    return animation.get("values").split(";")
+
+
 def blended(animation, time):
     """Returns an animation's numbers at a time in frames, which needn't be whole."""
-    values = animation.get("values").split(";")
+    values = values_of(animation)
     before, after = (map(float, values[at].split()) for at in (math.floor(time), math.ceil(time)))
     return [a + (b - a) * (time % 1) for a, b in zip(before, after)]
 
@@ -103,9 +108,18 @@ def place(element, time, origin=0j, unit=1 + 0j):
         yield from place(child, time, origin, unit)
 
 
+@lru_cache(maxsize=1024)  # That's enough for all the frames and half frames of one lifter.
+def by_class(stage, time):
+    found = defaultdict(list)
+    for child in stage:
+        for placed in place(child, time):
+            for name in placed[0].get("class", "").split():
+                found[name].append(placed)
+    return found
+
+
 def drawn(stage, time, name):
-    return [placed for child in stage for placed in place(child, time)
-            if name in placed[0].get("class", "").split()]
+    return by_class(stage, time)[name]
 
 
 @cache
