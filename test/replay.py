@@ -477,16 +477,42 @@ def check_page(root):
     assert max(rows) + 5 <= float(root.get("viewBox").split()[3])
 
 
+def save_team(team):
+    with open("team.csv", "w") as file:
+        file.writelines(",".join(map(str, row)) + "\n" for row in [Lifter._fields, *team])
+
+
 def play(*options):
     """Returns the picture, and the lines of each lifter's report."""
     report = subprocess.check_output([os.environ["PROGRAM"], "team.csv", *options], encoding="utf-8")
     return xml.parse("squat.svg").getroot(), [part.splitlines() for part in report.split("\n\n")]
 
 
+def width(text, style):
+    """Returns how many pixels wide a piece of the heading is, in Helvetica or Arial."""
+    widths = {
+        "normal": {" ·.": 278, "r": 333, "ky": 500, "0123456789abdgo": 556},
+        "bold": {" ,l": 278, "ft": 333, "r": 389, "0123456789aes": 556, "bdhno": 611, "w": 778,
+                 "m": 889},
+    }[style.get("font-weight", "normal")]
+    per_em = {letter: units / 1000 for letters, units in widths.items() for letter in letters}
+    return sum(per_em[letter] for letter in text) * float(style["font-size"].removesuffix("px"))
+
+
+def check_widest_heading():
+    save_team([Lifter("Widest", 40, 48, 46, 25, 999.99, 999.99, 36, 145, 135, 50, "front", 10)])
+    root, _ = play()
+    style = styles(root)
+    line, [setup], [card] = (with_class(root, "note")[1], with_class(root, "setup"),
+                             with_class(root, "card"))
+    assert setup.text == "front bar, 50 mm heel, 10 s down" and setup in line
+    total = width(line.text, style[line]) + width(setup.text, style[setup])
+    assert total + 2 * 6 <= float(card.get("width")), f"the heading is {total} pixels wide"
+
+
 def check_team(team, loop_s):
     """Checks one picture of them all. Returns their reports, without a goal and with each."""
-    with open("team.csv", "w") as file:
-        file.writelines(",".join(map(str, row)) + "\n" for row in [Lifter._fields, *team])
+    save_team(team)
     root, report = play()
 
     # Everything runs on one clock, and is drawn to one scale.
@@ -530,6 +556,7 @@ def check_team(team, loop_s):
 
 
 def main():
+    check_widest_heading()
     for usual, paced in zip(check_team(TEAM, 6), check_team(PACED, 14), strict=True):
         for lines, paced_lines in zip(usual, paced, strict=True):
             assert lines[0].partition(" is ")[2] == paced_lines[0].partition(" is ")[2]
