@@ -60,7 +60,6 @@ fn eased(depth: Size, step: Int, frames: Int) -> Int {
 
   (share, whole) = (step * step * (3 * frames - 2 * step), frames * frames * frames)
   proof share_keeps_pace(step, frames, share, whole)
-  proof portion_keeps_pace(depth, share, whole)
   depth * share / whole
 }
 

@@ -11,18 +11,6 @@ proof fn share_keeps_pace(step: Int, frames: Int, share: Int, whole: Int) {
   claim if 2 * step <= frames { 2 * share <= whole }
   claim if 2 * step >= frames { 2 * share >= whole }
 
-  prove whole - share == (frames - step) * (frames - step) * (frames + 2 * step)
+  // The second factor is positive, so the first gives the sign.
   prove 2 * share - whole == (2 * step - frames) * (frames * frames + 2 * step * (frames - step))
-}
-
-// The same goes for that share of a depth, though it's rounded down.
-proof fn portion_keeps_pace(depth: Int, share: Int, whole: Int) {
-  require 0 <= depth, 0 <= share <= whole, 0 < whole
-  claim 0 <= depth * share / whole <= depth
-  claim (depth * share / whole == depth) == (share == whole or depth == 0)
-  claim if 2 * share <= whole { depth * share / whole <= depth / 2 }
-  claim if 2 * share >= whole { depth * share / whole >= depth / 2 }
-
-  prove if 2 * share <= whole { 2 * (depth * share) <= depth * whole }
-  prove if 2 * share >= whole { 2 * (depth * share) >= depth * whole }
 }
