@@ -57,14 +57,10 @@ fn lever_gauge(
   full_nm: F64,
   lever_at: fn(Frame) -> Lever,
 ) -> Html {
-  gauge(
-    timeline,
-    row,
-    name,
-    "{name} leverage",
-    lever_text(lever_at(timeline.bottom_frame())),
-    frame => { lever_at(frame).torque_nm().abs() / full_nm },
-  )
+  reading = lever_text(lever_at(timeline.bottom_frame()))
+  gauge(timeline, row, name, "{name} leverage", reading, frame => {
+    lever_at(frame).torque_nm().abs() / full_nm
+  })
 }
 
 // `full_nm` is the torque that fills a leverage gauge, which has to be the same for all lifters.
@@ -74,23 +70,13 @@ pub fn gauges(squat: Squat, timeline: Timeline, full_nm: F64) -> Html {
   lifter = squat.lifter
   var rows = List<Html>()
   for row, joint in Joint.all { rows.push(bend_gauge(timeline, row, squat, joint)) }
-  rows.push(
-    lever_gauge(
-      timeline,
-      3,
-      "hip",
-      full_nm,
-      frame => hip_lever(lifter, timeline.pose_at(squat, frame)),
-    )
-  )
-  rows.push(
-    lever_gauge(
-      timeline,
-      4,
-      "knee",
-      full_nm,
-      frame => knee_lever(lifter, timeline.pose_at(squat, frame)),
-    )
-  )
+  rows.push(lever_gauge(timeline, 3, "hip", full_nm, frame => {
+    hip_lever(lifter, timeline.pose_at(squat, frame))
+  }))
+
+  rows.push(lever_gauge(timeline, 4, "knee", full_nm, frame => {
+    knee_lever(lifter, timeline.pose_at(squat, frame))
+  }))
+
   "<g class='gauge'><text class='reading note' x='78' y='-17'>at the bottom</text></g>\n{rows}"
 }
