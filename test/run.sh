@@ -52,13 +52,16 @@ expect_exit 0 "$PROGRAM" team.csv --out plain.svg
 expect_apart plain.svg plain.svg out
 [ ! -s err ]
 
-# There's no limit on how many are compared, so try a whole club.
+# There's no limit on how many are compared, so try a whole club, and again with the longest loop.
 head -n 1 team.csv > club.csv
 for n in $(seq 200); do
   echo "Lifter $n,42,$((35 + n % 20)),50,25,70,$n,$((20 + n % 30)),145,135"
 done >> club.csv
 expect_exit 0 "$PROGRAM" club.csv --out club.svg
 [ "$(grep -c "class='stage'" club.svg)" = 200 ]
+sed '1s/$/,down_s/; 2,$s/$/,10/' club.csv > slow.csv
+expect_exit 0 "$PROGRAM" slow.csv --out slow.svg
+[ "$(grep -c '>10 s down<' slow.svg)" = 200 ]
 
 # Twenty lifters with a goal take under ten seconds. These are the slowest kinds that were found: one
 # for whom most changes work, and one for whom every freer knee looks as if it would.
