@@ -69,9 +69,10 @@ The CSV file has a header, and a row for each lifter. One row will do.
 | `hip_deg` | how far the thigh folds toward the torso from straight | 0 to 180 |
 | `heel_mm` | how far a wedge or a shoe lifts the heel's end above the toe | 0 to 50, whole |
 | `bar_position` | where the bar is carried | `high`, `low` or `front` |
+| `down_s` | the tempo: seconds from standing to the bottom | 1 to 10, whole |
 
-Angles may have up to two decimals. The last two columns may be missing or blank, which means 0 and
-`high`. Any other setup follows the name, as in `Ben (low bar, 20 mm heel)`.
+Angles may have up to two decimals. The last three columns may be missing or blank, which means 0,
+`high` and 2. Any other setup follows the name, as in `Ben (low bar, 20 mm heel, 4 s down)`.
 
 A wedge tips the whole foot forward, and the ankle's bend is the shin's lean less that tilt, so it can be
 negative. A heel is refused if it's over a third of the foot's length, or if its tilt plus `ankle_deg` is
@@ -79,6 +80,10 @@ over 90°.
 
 A low bar is 0.15 torso lengths further down the back than a high one. A front bar is a tenth of the
 torso's length ahead of the shoulder, and with it the back leans 45° at most.
+
+A tempo only changes the animation. Quicker lifters set off later, so that everyone reaches the bottom
+together. All then pause and take two seconds to come up, and the loop is four seconds longer than the
+slowest tempo. Leverage is that of holding the pose, with nothing added for speed.
 
 ## How sure it is
 
@@ -101,6 +106,15 @@ the drawing:
   or at the next step.
 - Everyone reaches the bottom on the same frame and leaves it on the same frame, apart from someone
   who can't go down at all.
+
+**Proved** of a tempo, in frames, at 25 to a second:
+- A lifter stands until just their own seconds are left before the bottom, and eases down through all of
+  them. At half time the thigh has turned halfway. Its angle is rounded down to 0.01°, so a slow or
+  shallow descent may not show in its first frames.
+- The pause and the way up take as long at every tempo. The loop starts and ends standing, and is four
+  seconds longer than the slowest tempo.
+- The squat, the pose at a goal, the shortfall and the suggestions are the same at every tempo. The code
+  that finds the depth, the limit and the leverage is never given the tempo.
 
 **Proved** of a goal:
 - Asking for one leaves the squat as it was.
@@ -126,10 +140,12 @@ steadily down and up, that loosening the named joint gives more depth unless som
 bone too, that a hip which ends on the floor lands there at the bottom and no sooner, the leverage,
 reading the file, which heels are refused, the printed report and the order of its suggestions, that
 twenty lifters with a goal take under ten seconds, that a save is all or nothing, and all of the
-drawing. test/replay.py plays the saved SVG of sixteen lifters, with its own small viewer and no
-browser. It measures the figures, to see that:
+drawing. test/replay.py plays the saved SVG of sixteen lifters, at the default tempo and at mixed ones,
+with its own small viewer and no browser. It measures the figures, to see that:
 - bones keep their length, heels stay on the floor or the wedge, the bar is where it's carried with the
   hand on it, and the figures stay balanced, in step and in their panels
+- each figure takes the seconds in its own row of the file, and the SVG runs at 25 frames a second
+- the widest heading with a tempo fits its panel, in Helvetica or Arial
 - the marks, the rings and all the gauges match the figure in every frame, and only the limiting joint
   has a bold ring and a red gauge
 - each panel has its own lifter's name, sizes, setup and verdict, and its figure's depth, lean, bends and
