@@ -87,61 +87,68 @@ slowest tempo. Leverage is that of holding the pose, with nothing added for spee
 
 ## How sure it is
 
-**Proved,** for every lifter that the table allows and in every setup, of the poses that are handed to
-the drawing:
-- In every frame, the center of weight is within 2 mm of the middle of the sole. That distance is
-  added up part by part, and equals a separate formula to within rounding.
+The proofs cover the poses and numbers that are worked out, for every lifter and setup that the table
+allows. Reading the file, handing each lifter's row and the goal to that work, and printing and drawing
+its answers are only tested.
+
+**Proved** of a squat:
+- In every frame, the center of weight is within 2 mm of the middle of the sole, forward or back. Two
+  separate ways of working that out agree.
 - No joint is past its limit, the knee and the hip don't bend backward, and the shin doesn't lean
   backward. The back is between upright and level, or within 45° of upright under a front bar. The hip
   isn't below the ankle.
-- The shins and the back are parallel, unless the more upright one is held, by a joint that has run out
-  or by a front bar's 45°. For a lifter who ends on the floor, just two more things may hold the shin:
-  0.01° more would put the hip below the ankle, or the knee is bent exactly as far as at the bottom.
-- The descent starts with the thigh upright or forward of that, skips no depth, and ends without a
-  panic. It refuses a lifter only if they have no balanced pose to start from.
-- Whatever is named, no pose that's within the limits and above the floor is balanced 0.01° lower.
-- If a joint is named, no pose at all within the limits is balanced 0.01° lower. That joint is exactly
-  at its limit, and of those that are, it's the one that NOTES.md picks.
-- If the floor is named, the joints alone would have let the hip sink below the ankle, on the way down
-  or at the next step.
+- The shins and the back lean equally, unless one is held more upright by a joint that has run out, or
+  by a front bar's 45°. For a lifter who ends on the floor, the shin may also be held to keep the hip
+  from sinking below the ankle, or the knee from bending further than it does at the bottom.
+- The descent starts with the thigh upright or leaning forward, skips no depth, and ends without a
+  crash. A lifter is only told that they can't stand if they have no balanced pose to start from.
+- Nobody stops early: 0.01° deeper, there's no balanced pose within the limits and above the floor.
+- If a joint is named as the limit, that would be so even with no floor, and the joint has really run
+  out. If several have, it's the one that holds its bone most upright.
+- If the floor is named as the limit, the joints alone would have let the hip sink below the ankle, on
+  the way down or 0.01° deeper.
 - Everyone reaches the bottom on the same frame and leaves it on the same frame, apart from someone
   who can't go down at all.
 
 **Proved** of a tempo, in frames, at 25 to a second:
-- A lifter stands until just their own seconds are left before the bottom, and eases down through all of
-  them. At half time the thigh has turned halfway. Its angle is rounded down to 0.01°, so a slow or
-  shallow descent may not show in its first frames.
+- Each lifter takes just their own seconds to ease down, and stands until then. At half time the thigh
+  has turned halfway.
 - The pause and the way up take as long at every tempo. The loop starts and ends standing, and is four
   seconds longer than the slowest tempo.
-- The squat, the pose at a goal, the shortfall and the suggestions are the same at every tempo. The code
-  that finds the depth, the limit and the leverage is never given the tempo.
+- The depth, the limit, the poses and the answer to a goal are the same at every tempo. So is the
+  leverage, which is worked out from the lifter and the pose alone.
 
 **Proved** of a goal:
 - Asking for one leaves the squat as it was.
-- Whoever's bottom is at or past it gets one of their own poses, at exactly that depth. Anyone else gets
+- A lifter who reaches it gets the pose that they pass through at exactly that depth. Anyone else gets
   the exact shortfall, before it's rounded.
-- A lifter who differs by just one suggested change is allowed, and their descent reaches the goal.
-  With any fewer degrees or millimeters it doesn't.
-- If any one change that's allowed would reach the goal, it's listed, or a smaller one of its kind is.
+- Each suggested change is allowed, and alone gets the lifter to the goal. With fewer whole degrees or
+  millimeters it doesn't.
+- If one freer joint, a higher heel or another bar position would reach the goal, it's suggested. Nothing
+  else is tried, so another weight on the bar may work even when "no one change would reach it".
 
 **Where the proofs stop:**
-- A pose's angles are whole hundredths of a degree. Nothing is proved of what a viewer blends between
-  frames.
-- They look one step below the bottom. Balance may come back further down (see NOTES.md).
-- They share the code's way of turning an angle into a direction and a heel into a tilt, and of working
-  out a joint's height. Those are only tested. What they need of the sine and the cosine, the compiler
-  checks at every angle.
+- Angles are whole hundredths of a degree, so a slow or shallow descent may not show in its first frames.
+  Nothing is proved of what a viewer blends between frames.
+- The proofs look only 0.01° below the bottom. Balance may come back further down (see NOTES.md).
+- They rely on the program's own geometry for a bone's direction, a wedge's tilt and a joint's height,
+  which is only tested. The compiler does check the sine and the cosine at every angle, for the
+  properties that the proofs use.
 - The shares of body weight are taken as given.
 
 **Checked on every run:** that each number in the file is in its allowed range.
 
-**Only tested:** that a lifter starts with straight knees (NOTES.md has the one exception) and goes
-steadily down and up, that loosening the named joint gives more depth unless something else holds that
-bone too, that a hip which ends on the floor lands there at the bottom and no sooner, the leverage,
-reading the file, which heels are refused, the printed report and the order of its suggestions, that
-twenty lifters with a goal take under ten seconds, that a save is all or nothing, and all of the
-drawing. test/replay.py plays the saved SVG of sixteen lifters, at the default tempo and at mixed ones,
-with its own small viewer and no browser. It measures the figures, to see that:
+**Only tested,** besides the reading, printing and drawing:
+- The leverage is right.
+- A lifter starts with straight knees (NOTES.md has the one exception), and goes steadily down and up.
+- Loosening the named joint gives more depth, unless something else holds that bone too.
+- A hip that ends on the floor lands there at the bottom, and no sooner.
+- The right heels are refused, and suggestions come in order.
+- Twenty lifters with a goal take under ten seconds.
+- A save is all or nothing.
+
+To test the drawing, test/replay.py plays the saved SVG of sixteen lifters, at the default tempo and at
+mixed ones, with its own small viewer and no browser. It measures the figures, to see that:
 - bones keep their length, heels stay on the floor or the wedge, the bar is where it's carried with the
   hand on it, and the figures stay balanced, in step and in their panels
 - each figure takes the seconds in its own row of the file, and the SVG runs at 25 frames a second
