@@ -314,6 +314,36 @@ test "a goal on a wedge, with an ankle that's bent back" with scenarios {
   })
 }
 
+test "a suggestion shows the lean that it takes, in the report and the panel" with scenarios {
+  stdout = """
+    Nia is limited by the knee: stops 5° above parallel, back leans 63°
+      ankle          20.2° of 33°
+      knee           105° of 105°    <- the limit
+      hip            148° of 148°    ran out too
+      hip leverage   31 cm, 174 N·m
+      knee leverage  9 cm, 58 N·m
+      misses the goal by 5.2°; any one of these would reach it:
+        8° more at the knee: back leans 58°
+        29° more at the hip: back leans 87°
+
+    Nia is limited by the knee: stops at parallel, back leans 87°
+      ankle          15° of 33°
+      knee           105° of 105°    <- the limit
+      hip            177° of 177°    ran out too
+      hip leverage   35 cm, 199 N·m
+      knee leverage  5 cm, 34 N·m
+      at the goal: back leans 87°; hip 35 cm, 199 N·m; knee 5 cm, 34 N·m
+
+    """
+  with_team(["Nia,39,37,46,21,56,20,33,105,148", "Nia,39,37,46,21,56,20,33,105,177"], () => {
+    expect run_command("team.csv --goal 0") == CommandResult { stdout }
+
+    svg = read_file("squat.svg") else panic("it was saved")
+    expect svg.contains(">8° more at the knee: back leans 58°<")
+    expect svg.contains(">29° more at the hip: back leans 87°<")
+  })
+}
+
 test "a goal that isn't 0 to 45 whole degrees is a wrong command" with scenarios {
   goal = each("46", "-1", "2.5", "deep", "")
   with_team([ana], () => {
