@@ -1,7 +1,8 @@
 import ./descent { descend }
-import ./lifter { Lifter }
+import ./goal { Goal, lift }
+import ./lifter { BarPosition, Degrees, Lifter }
 import ./remedies { Dial }
-import ./samples { average }
+import ./samples { Person, average }
 
 // With no bend at the ankle, the thigh gets exactly as far as the knee bends.
 test "depth is told from parallel" {
@@ -38,4 +39,55 @@ test "each kind of change is put into words, and a heel by its whole height" {
   expect texts.join(", ")
     == "1° more at the ankle, 1° more at the knee, 1° more at the hip, "
       + "heel of 13 mm, high bar, low bar, front bar"
+}
+
+fn number_in(text: Str) -> Int { text.trim_suffix("°").to_int() else panic("it's a number") }
+
+// Does what a coach would on reading these words.
+fn after_entering(lifter: Lifter, words: Str) -> Lifter {
+  match words.words().list() {
+    [more, "more", "at", "the", joint] => {
+      gain = Degrees.units(100 * number_in(more))
+      match joint {
+        "ankle" => Lifter { ..lifter, ankle_deg: lifter.ankle_deg + gain }
+        "knee" => Lifter { ..lifter, knee_deg: lifter.knee_deg + gain }
+        else => Lifter { ..lifter, hip_deg: lifter.hip_deg + gain }
+      }
+    }
+    ["heel", "of", height, "mm"] => Lifter { ..lifter, heel_mm: number_in(height) }
+    [position, "bar"] => Lifter {
+      ..lifter,
+      bar_position: BarPosition.from_name(position) else panic("it's a bar"),
+    }
+    else => panic("it's a suggestion")
+  }
+}
+
+// Enters each suggestion in the report, and returns how many there were.
+fn expect_true_leans(squat: Squat, goal: Goal) -> Int {
+  suggestions = summary(lift(squat, 2, goal)).lines().filter(line => line.starts_with("    "))
+  for line in suggestions {
+    (words, lean) = line.trim().cut(':')
+    report = summary(lift(descend(after_entering(squat.lifter, words)), 2, goal))
+    (_, at_goal) = report.cut_text("  at the goal:")
+    expect at_goal is not none and lean == at_goal.map(rest => rest.cut(';').0)
+  }
+
+  suggestions.size
+}
+
+type Gap = Int where 1 <= it <= 15
+
+// The goal is a little below the person's bottom, where there's most to suggest.
+test "each suggestion ends with the lean that entering it gives" (person: Person, gap: Gap) {
+  if person.is_top_heavy() { return }
+
+  squat = descend(person.lifter())
+  _ = expect_true_leans(squat, (squat.bottom().thigh / degree - 90 + gap).clamp(0, 45))
+}
+
+// With a front bar, their knee stops at its last bend before the goal, which adds 1.3° of lean.
+test "so does one for a lifter who would end on the floor" {
+  free = Lifter { ..average, shin_cm: 28.0, ankle_deg: 70, knee_deg: 180, hip_deg: 160 }
+  expect expect_true_leans(descend(free), 30) == 2
 }
