@@ -23,6 +23,7 @@ None.
 10. Asking for a goal never changes my squat.
 11. I take just the seconds that my coach entered to go down.
 12. My tempo never changes my depth, my limit, my leverage or what's suggested to me.
+13. The lean beside a suggestion is the one that I get at the goal when I enter it.
 
 ## Other rules
 

@@ -46,12 +46,13 @@ own bottom. With `--goal 0`, Ana's report gains the pose that she passes through
 Ben's gains his shortfall, rounded up to 0.1°, and each change that alone gets him there:
 
       misses the goal by 9.2°; any one of these would reach it:
-        9° more at the ankle
-        11° more at the hip
-        heel of 30 mm
+        9° more at the ankle: back leans 45°
+        11° more at the hip: back leans 56°
+        heel of 30 mm: back leans 45°
 
 Those are the fewest whole degrees more at a joint, the lowest heel above his own, and any other bar
-position. Each panel says the same, and has a dashed line from the knee at the goal's thigh angle.
+position. Each ends with the lean that he'd have at the goal once it's entered. Each panel says the same,
+and has a dashed line from the knee at the goal's thigh angle.
 
 ## Entering lifters
 

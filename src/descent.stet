@@ -1,6 +1,6 @@
 // Lowers a lifter from standing to the last balanced pose, and says what stopped them there.
 import ./balance { a_joint_runs_out_first, balanced_pose, cannot_balance, flat_shin, is_balanced }
-import ./body { Pose, degree, hip_is_up_until_parallel }
+import ./body { Angle, Pose, degree, hip_is_up_until_parallel }
 import ./floor {
   is_fit_for_floor, is_held_by_floor, is_hip_below_ankle, is_through_floor, is_too_deep,
   landing_last, pose_above_floor,
@@ -38,6 +38,13 @@ spec fn is_held_for_landing(lifter: Lifter, pose: Pose, bottom: Pose) -> Bool {
 
 pub fn Squat.standing(self) -> Pose { @poses[0] }
 pub fn Squat.bottom(self) -> Pose { @poses[@poses.size - 1] }
+
+// Returns the pose that the lifter passes through with the thigh at this angle.
+pub fn Squat.at_depth(self, thigh: Angle) -> Pose {
+  require @standing().thigh <= thigh <= @bottom().thigh
+
+  @poses[thigh - @standing().thigh]
+}
 
 pub data CannotStand { name: Text }
 

@@ -2,14 +2,14 @@
 import ./body { Angle, Pose, degree }
 import ./descent { Squat }
 import ./lifter { Tempo, default_tempo }
-import ./remedies { Change, is_all_that_helps, remedies }
+import ./remedies { Remedy, is_all_that_helps, remedies }
 
 // A depth, in whole degrees below parallel.
 pub type Goal = Int where 0 <= it <= 45, "must be 0 to 45 degrees below parallel"
 
 pub fn thigh_at(goal: Goal) -> Angle { (90 + goal) * degree }
 
-pub type Outcome = reached(Pose) | missed(shortfall: Angle, changes: List<Change>)
+pub type Outcome = reached(Pose) | missed(shortfall: Angle, changes: List<Remedy>)
 
 pub fn outcome(squat: Squat, goal: Goal) -> Outcome {
   claim never panics
@@ -29,7 +29,7 @@ pub fn outcome(squat: Squat, goal: Goal) -> Outcome {
     return :missed(shortfall, remedies(squat.lifter, thigh_at(goal)))
   }
 
-  :reached(squat.poses[thigh_at(goal) - squat.standing().thigh])
+  :reached(squat.at_depth(thigh_at(goal)))
 }
 
 pub data Attempt { goal: Goal, outcome: Outcome }

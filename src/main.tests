@@ -149,10 +149,10 @@ test "a tempo comes last in the setup, and is never suggested" with scenarios {
       hip leverage   27 cm, 338 N·m
       knee leverage  21 cm, 291 N·m
       misses the goal by 9.1°; any one of these would reach it:
-        9° more at the ankle
-        11° more at the hip
-        heel of 48 mm
-        front bar
+        9° more at the ankle: back leans 45°
+        11° more at the hip: back leans 56°
+        heel of 48 mm: back leans 45°
+        front bar: back leans 40°
 
     Ben (front bar, 25 mm heel, 1 s down) is limited by the hip: stops 8° below parallel, back leans 37°
       ankle          36° of 36°      ran out too
@@ -189,7 +189,9 @@ test "a goal adds to each report, and changes nothing in it" with scenarios {
     "261 N·m\n  at the goal: back leans 32°; hip 22 cm, 276 N·m; knee 16 cm, 228 N·m\n",
   )
     + "  misses the goal by 9.2°; any one of these would reach it:\n"
-    + "    9° more at the ankle\n    11° more at the hip\n    heel of 30 mm\n"
+    + "    9° more at the ankle: back leans 45°\n"
+    + "    11° more at the hip: back leans 56°\n"
+    + "    heel of 30 mm: back leans 45°\n"
   with_team([ana, ben], () => {
     expect run_command("team.csv --goal 0") == CommandResult { stdout: expected }
   })
@@ -210,10 +212,10 @@ test "a millimeter decides whether the goal is reached" with scenarios {
       hip leverage   26 cm, 327 N·m
       knee leverage  22 cm, 310 N·m
       misses the goal by 0.1°; any one of these would reach it:
-        1° more at the ankle
-        1° more at the hip
-        heel of 30 mm
-        front bar
+        1° more at the ankle: back leans 44°
+        1° more at the hip: back leans 45°
+        heel of 30 mm: back leans 45°
+        front bar: back leans 40°
 
     Ben (30 mm heel) is limited by the ankle: stops at parallel, back leans 45°
       ankle          36° of 36°      <- the limit
@@ -238,8 +240,8 @@ test "a millimeter decides whether the goal is reached" with scenarios {
       hip leverage   30 cm, 378 N·m
       knee leverage  16 cm, 222 N·m
       misses the goal by 19.8°; any one of these would reach it:
-        5° more at the ankle
-        heel of 17 mm
+        5° more at the ankle: back leans 45°
+        heel of 17 mm: back leans 45°
 
     """
   with_setups(rows, () => {
@@ -260,8 +262,8 @@ test "only the changes that get there are listed, in order" with scenarios {
       hip leverage   35 cm, 366 N·m
       knee leverage  5 cm, 62 N·m
       misses the goal by 3.5°; any one of these would reach it:
-        6° more at the knee
-        9° more at the hip
+        6° more at the knee: back leans 49°
+        9° more at the hip: back leans 59°
 
     Di is limited by the ankle: stops 40° above parallel, back leans 58°
       ankle          22° of 22°      <- the limit
@@ -278,10 +280,10 @@ test "only the changes that get there are listed, in order" with scenarios {
       hip leverage   21 cm, 257 N·m
       knee leverage  18 cm, 247 N·m
       misses the goal by 6.1°; any one of these would reach it:
-        6° more at the ankle
-        6° more at the hip
-        heel of 19 mm
-        front bar
+        6° more at the ankle: back leans 28°
+        6° more at the hip: back leans 34°
+        heel of 19 mm: back leans 28°
+        front bar: back leans 28°
 
     """
   with_setups(rows, () => {

@@ -8,7 +8,7 @@ import ./gauges { gauges, peak_torque_nm }
 import ./goal { Goal, Lift, thigh_at }
 import ./marks { bar_trail, goal_line, lever_marks, plumb_line }
 import ./report {
-  change_text, depth_text, from_parallel, lean_text, levers_text, miss_text, limit_text, setup_text,
+  depth_text, from_parallel, lean_text, levers_text, miss_text, limit_text, remedy_text, setup_text,
 }
 import ./svg { number }
 import ./timeline { Timeline, timelines_for }
@@ -72,7 +72,7 @@ fn outcome_lines(lift: Lift) -> List<Text> {
   match attempt.outcome {
     :reached(pose) => ["at the goal: {lean_text(pose)}", levers_text(lifter, pose)]
     :missed(shortfall, changes) =>
-      [miss_text(shortfall, changes)] + changes.map(change => change_text(lifter, change))
+      [miss_text(shortfall, changes)] + changes.map(remedy => remedy_text(lifter, remedy))
   }
 }
 

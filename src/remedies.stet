@@ -1,6 +1,6 @@
 // Finds each change that alone would get a lifter down to a depth.
-import ./body { Angle, degree }
-import ./descent { descend }
+import ./body { Angle, Pose, degree }
+import ./descent { Squat, descend }
 import ./floor { is_too_deep, pose_above_floor }
 import ./lifter { AnkleRange, BarPosition, Degrees, HeelHeight, HingeRange, Lifter }
 
@@ -13,6 +13,9 @@ pub data Change { dial: Dial, steps: Steps }
 const most_steps = 180  // No range is wider.
 
 pub type Steps = Int where 1 <= it <= most_steps
+
+// A change that reaches the goal, and the pose that the lifter has there once it's entered.
+pub data Remedy { change: Change, at_goal: Pose }
 
 // Returns the lifter with the change entered, or none if that would be refused.
 fn changed(lifter: Lifter, change: Change) -> Lifter? {
@@ -46,13 +49,18 @@ fn with_bar(lifter: Lifter, bar_position: BarPosition, steps: Steps) -> Lifter? 
   }
 }
 
-// Returns the thigh's angle at the bottom, or none for someone who can't stand.
-fn deepest(lifter: Lifter) -> Angle? {
+// Returns none for someone who can't stand.
+fn squat_of(lifter: Lifter) -> Squat? {
   claim never panics
   claim terminates
-  claim if descend(lifter) returns squat { result == squat.bottom().thigh } else { result is none }
-  claim if result is some(bottom) {
-    every thigh in 0..=bottom { not is_too_deep(lifter, thigh) }
+  claim if descend(lifter) returns squat {
+    result is some(made) and identical(made, squat)
+  } else {
+    result is none
+  }
+
+  claim if result is some(squat) {
+    every thigh in 0..=squat.bottom().thigh { not is_too_deep(lifter, thigh) }
   }
 
   squat = descend(lifter) catch _ { return none }
@@ -60,17 +68,20 @@ fn deepest(lifter: Lifter) -> Angle? {
     prove squat.poses[thigh - squat.standing().thigh].thigh == thigh
   }
 
-  squat.bottom().thigh
+  squat
 }
 
 // Tries every number of steps, and so doesn't rely on more being better: a higher heel can tip a
 // lifter over.
-fn least_change(lifter: Lifter, dial: Dial, target: Angle) -> Change? {
+fn least_change(lifter: Lifter, dial: Dial, target: Angle) -> Remedy? {
   require 0 <= target <= 180 * degree
-  claim if result is some(change) { change.dial == dial and would_reach(lifter, change, target) }
+  claim if result is some(one) {
+    one.change.dial == dial and would_reach(lifter, one.change, target)
+  }
+
   claim every steps: Steps {
     if would_reach(lifter, Change { dial, steps }, target) {
-      result is some(change) and change.steps <= steps
+      result is some(one) and one.change.steps <= steps
     }
   }
 
@@ -90,8 +101,9 @@ fn least_change(lifter: Lifter, dial: Dial, target: Angle) -> Change? {
     other = changed(lifter, change) else continue
     if depths.any(thigh => pose_above_floor(other, thigh) is none) { continue }
 
-    bottom = deepest(other) else continue
-    if bottom >= target { return change }
+    squat = squat_of(other) else continue
+    bottom = squat.bottom().thigh
+    if bottom >= target { return Remedy { change, at_goal: squat.at_depth(target) } }
     if bottom >= 0 { depths.push(bottom + 1) }
   }
 
@@ -99,7 +111,7 @@ fn least_change(lifter: Lifter, dial: Dial, target: Angle) -> Change? {
 }
 
 // `target` is the thigh's angle to get down to.
-pub fn remedies(lifter: Lifter, target: Angle) -> List<Change> {
+pub fn remedies(lifter: Lifter, target: Angle) -> List<Remedy> {
   require 0 <= target <= 180 * degree
   claim is_all_that_helps(lifter, result, target)
 
@@ -110,18 +122,20 @@ pub fn remedies(lifter: Lifter, target: Angle) -> List<Change> {
 
 // Each change that's listed gets there, and wouldn't with fewer steps. Any change that gets there
 // is listed, or else a smaller one of its kind is.
-pub spec fn is_all_that_helps(lifter: Lifter, listed: [Change], target: Angle) -> Bool {
-  (every one in listed { would_reach(lifter, one, target) })
+pub spec fn is_all_that_helps(lifter: Lifter, listed: [Remedy], target: Angle) -> Bool {
+  (every one in listed { would_reach(lifter, one.change, target) })
     and (every one in listed {
       every fewer: Steps {
-        if fewer < one.steps {
-          not would_reach(lifter, Change { ..one, steps: fewer }, target)
+        if fewer < one.change.steps {
+          not would_reach(lifter, Change { ..one.change, steps: fewer }, target)
         }
       }
     })
     and every change: Change {
       if would_reach(lifter, change, target) {
-        any one in listed { one.dial == change.dial and one.steps <= change.steps }
+        any one in listed {
+          one.change.dial == change.dial and one.change.steps <= change.steps
+        }
       }
     }
 }
@@ -129,7 +143,9 @@ pub spec fn is_all_that_helps(lifter: Lifter, listed: [Change], target: Angle) -
 // A Lifter is just what the file of lifters accepts, so there's none for a change that it'd refuse.
 spec fn would_reach(lifter: Lifter, change: Change, target: Angle) -> Bool {
   any other: Lifter {
-    is_entered(lifter, change, other) and deepest(other) is some(bottom) and bottom >= target
+    is_entered(lifter, change, other)
+      and squat_of(other) is some(squat)
+      and squat.bottom().thigh >= target
   }
 }
 

@@ -5,7 +5,7 @@ import ./descent { Squat }
 import ./goal { Lift, Outcome }
 import ./joints { Joint }
 import ./lifter { Lifter, default_tempo }
-import ./remedies { Change }
+import ./remedies { Change, Remedy }
 
 fn whole(number: F64) -> Int {
   number.round().to_int() else panic("a lifter's ranges are finite")
@@ -64,7 +64,7 @@ pub fn levers_text(lifter: Lifter, pose: Pose) -> Text {
 }
 
 // The shortfall is rounded up, so that nobody misses by 0°.
-pub fn miss_text(shortfall: Angle, changes: [Change]) -> Text {
+pub fn miss_text(shortfall: Angle, changes: [Remedy]) -> Text {
   hope = if changes.is_empty() {
     "no one change would reach it"
   } else {
@@ -74,7 +74,7 @@ pub fn miss_text(shortfall: Angle, changes: [Change]) -> Text {
   "misses the goal by {degrees_text(shortfall.round_up(degree / 10))}; {hope}"
 }
 
-pub fn change_text(lifter: Lifter, change: Change) -> Text {
+fn change_text(lifter: Lifter, change: Change) -> Text {
   match change.dial {
     :ankle | :knee | :hip => "{change.steps}° more at the {change.dial.name}"
     :heel => "heel of {lifter.heel_mm + change.steps} mm"
@@ -84,11 +84,15 @@ pub fn change_text(lifter: Lifter, change: Change) -> Text {
   }
 }
 
+pub fn remedy_text(lifter: Lifter, remedy: Remedy) -> Text {
+  "{change_text(lifter, remedy.change)}: {lean_text(remedy.at_goal)}"
+}
+
 fn goal_lines(lifter: Lifter, outcome: Outcome) -> Text {
   match outcome {
     :reached(pose) => "  at the goal: {lean_text(pose)}; {levers_text(lifter, pose)}\n"
     :missed(shortfall, changes) => {
-      list = changes.map(change => "    {change_text(lifter, change)}\n").join("")
+      list = changes.map(remedy => "    {remedy_text(lifter, remedy)}\n").join("")
       "  {miss_text(shortfall, changes)}\n{list}"
     }
   }
