@@ -125,6 +125,7 @@ its answers are only tested.
   the exact shortfall, before it's rounded.
 - Each suggested change is allowed, and alone gets the lifter to the goal. With fewer whole degrees or
   millimeters it doesn't.
+- The lean beside a suggestion is that of the very pose that the lifter has at the goal once it's entered.
 - If one freer joint, a higher heel or another bar position would reach the goal, it's suggested. Nothing
   else is tried, so another weight on the bar may work even when "no one change would reach it".
 

@@ -1,8 +1,8 @@
 // Compares a finished squat with the depth that the coach is after.
 import ./body { Angle, Pose, degree }
-import ./descent { Squat }
-import ./lifter { Tempo, default_tempo }
-import ./remedies { Remedy, is_all_that_helps, remedies }
+import ./descent { Squat, descend }
+import ./lifter { Lifter, Tempo, default_tempo }
+import ./remedies { Remedy, has_true_pose, is_all_that_helps, is_entered, remedies }
 
 // A depth, in whole degrees below parallel.
 pub type Goal = Int where 0 <= it <= 45, "must be 0 to 45 degrees below parallel"
@@ -22,6 +22,7 @@ pub fn outcome(squat: Squat, goal: Goal) -> Outcome {
 
   claim if result is :missed(_, changes) {
     is_all_that_helps(squat.lifter, changes, 9000 + 100 * goal)
+      and every one in changes { has_true_pose(squat.lifter, one, 9000 + 100 * goal) }
   }
 
   shortfall = thigh_at(goal) - squat.bottom().thigh
@@ -30,6 +31,13 @@ pub fn outcome(squat: Squat, goal: Goal) -> Outcome {
   }
 
   :reached(squat.at_depth(thigh_at(goal)))
+}
+
+// Entering a suggestion gets the lifter to the goal, in just the pose that came with it.
+pub proof fn suggestion_comes_true(squat: Squat, goal: Goal, remedy: Remedy, other: Lifter) {
+  require outcome(squat, goal) is :missed(_, changes) and changes.has(remedy)
+  require is_entered(squat.lifter, remedy.change, other)
+  claim descend(other) returns entered and outcome(entered, goal) == :reached(remedy.at_goal)
 }
 
 pub data Attempt { goal: Goal, outcome: Outcome }

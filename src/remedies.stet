@@ -79,6 +79,7 @@ fn least_change(lifter: Lifter, dial: Dial, target: Angle) -> Remedy? {
     one.change.dial == dial and would_reach(lifter, one.change, target)
   }
 
+  claim if result is some(one) { has_true_pose(lifter, one, target) }
   claim every steps: Steps {
     if would_reach(lifter, Change { dial, steps }, target) {
       result is some(one) and one.change.steps <= steps
@@ -114,6 +115,7 @@ fn least_change(lifter: Lifter, dial: Dial, target: Angle) -> Remedy? {
 pub fn remedies(lifter: Lifter, target: Angle) -> List<Remedy> {
   require 0 <= target <= 180 * degree
   claim is_all_that_helps(lifter, result, target)
+  claim every one in result { has_true_pose(lifter, one, target) }
 
   Dial.all.filter_map(dial => least_change(lifter, dial, target))
 }
@@ -140,6 +142,15 @@ pub spec fn is_all_that_helps(lifter: Lifter, listed: [Remedy], target: Angle) -
     }
 }
 
+// Whoever enters the change passes through the remedy's pose, at just the target's depth.
+pub spec fn has_true_pose(lifter: Lifter, remedy: Remedy, target: Angle) -> Bool {
+  remedy.at_goal.thigh == target and every other: Lifter {
+    if is_entered(lifter, remedy.change, other) {
+      squat_of(other) is some(squat) and squat.poses.has(remedy.at_goal)
+    }
+  }
+}
+
 // A Lifter is just what the file of lifters accepts, so there's none for a change that it'd refuse.
 spec fn would_reach(lifter: Lifter, change: Change, target: Angle) -> Bool {
   any other: Lifter {
@@ -150,7 +161,7 @@ spec fn would_reach(lifter: Lifter, change: Change, target: Angle) -> Bool {
 }
 
 // The other lifter is the same in all but this change.
-spec fn is_entered(lifter: Lifter, change: Change, other: Lifter) -> Bool {
+pub spec fn is_entered(lifter: Lifter, change: Change, other: Lifter) -> Bool {
   is_same_bar = other.bar_position == lifter.bar_position
   is_bar_right = match change.dial {
     :ankle | :knee | :hip | :heel => is_same_bar
