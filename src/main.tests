@@ -378,6 +378,32 @@ test "a bad cell is refused with its line and column" with scenarios {
   expect_refusal([ana, row], "{message}, on line 3")
 }
 
+// Runs the command on a file of Ben alone, with these headings and cells after the usual ones.
+fn expect_with_columns(headings: Str, cells: Str, expected: CommandResult) {
+  team = "{header},{headings}\n{ben},{cells}\n"
+  scenarios.run(main, autostart: false, files: [("team.csv", team)], () => {
+    expect run_command("team.csv") == expected
+  })
+}
+
+fn plain_ben() -> Text {
+  ana_and_ben.cut_text("\n\n").1 else panic("Ben comes second")
+}
+
+test "a misspelled column is ignored, and named" with scenarios {
+  expect_with_columns("Heel_mm,Down_s", "30,5", CommandResult {
+    stdout: plain_ben(),
+    stderr: "squat: ignoring unknown columns: Heel_mm, Down_s\n",
+  })
+}
+
+test "so is one in other units, beside one that's read" with scenarios {
+  expect_with_columns("heel_cm,down_s", "3,5", CommandResult {
+    stdout: plain_ben().replace("Ben is", "Ben (5 s down) is"),
+    stderr: "squat: ignoring unknown columns: heel_cm\n",
+  })
+}
+
 test "a file with no lifters is refused" with scenarios {
   expect_refusal([], "there are no lifters: add a row for each below the header")
 }
