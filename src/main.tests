@@ -1,4 +1,5 @@
 // These tests run the real main on a simulated machine.
+import unicode
 import server/scenarios { CommandResult, check_all_or_nothing, read_file, run_command }
 
 const header = "name,shin_cm,thigh_cm,torso_cm,foot_cm,body_kg,bar_kg,ankle_deg,knee_deg,hip_deg"
@@ -401,6 +402,59 @@ test "so is one in other units, beside one that's read" with scenarios {
   expect_with_columns("heel_cm,down_s", "3,5", CommandResult {
     stdout: plain_ben().replace("Ben is", "Ben (5 s down) is"),
     stderr: "squat: ignoring unknown columns: heel_cm\n",
+  })
+}
+
+const all_columns = "{header},heel_mm,bar_position,down_s"
+
+// Every cell differs from its default. With stiff knees there are few poses to solve.
+const all_cells = "Cy,42,38,54,25,70,80,5,1,135,3,low,1"
+
+type Place = Int where 0 <= it < 13
+type Heading = capitals(Place) | plural(Place) | cut_short(Place) | blank | spaces | other(Text)
+
+fn Heading.written(self) -> Text {
+  known = all_columns.split(',').list()
+  match self {
+    :capitals(at) => known[at].upper_ascii()
+    :plural(at) => " {known[at]}s"
+    :cut_short(at) => known[at].first_bytes(2)
+    :blank => ""
+    :spaces => " \t\u{a0}"
+    :other(text) => if known.has(text.trim()) { "my {text}" } else { text }
+  }
+}
+
+test "unknown columns change nothing, and all that have a heading are named" (
+  extras: List<(Heading, Place)>,
+) with scenarios {
+  var headings = all_columns.split(',').map(name => "{name}")
+  var cells = all_cells.split(',').map(cell => "{cell}")
+  for (heading, at) in extras {
+    if headings.has(heading.written()) { continue }
+    headings.insert(at, heading.written())
+    cells.insert(at, "7")
+  }
+
+  var named = List<Text>()
+  for heading in headings {
+    name = heading.trim_chars(ascii_set(" \t"))
+    is_known = all_columns.split(',').has(name)
+    if not is_known and not unicode.trim(name).is_empty() { named.push_unique(name) }
+  }
+
+  line = system.unquoted_line("squat: ignoring unknown columns: {named.join(", ")}")
+  quoted = headings.map(heading => "\"{heading.replace("\"", "\"\"")}\"")
+  team = "{quoted.join(",")}\n{cells.join(",")}\n"
+  scenarios.run(main, autostart: false, files: [("team.csv", team)], () => {
+    scenarios.write_file("plain.csv", "{all_columns}\n{all_cells}\n")
+    plain = run_command("plain.csv --out plain.svg")
+    expect plain.exit_code == 0 and plain.stderr == ""
+
+    result = run_command("team.csv")
+    expect result
+      == CommandResult { ..plain, stderr: if named.is_empty() { "" } else { "{line}\n" } }
+    expect result.stderr.count("\n") <= 1 and read_file("squat.svg") == read_file("plain.svg")
   })
 }
 

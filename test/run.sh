@@ -52,6 +52,21 @@ expect_exit 0 "$PROGRAM" team.csv --out plain.svg
 expect_apart plain.svg plain.svg out
 [ ! -s err ]
 
+# Every ignored column is named, however many there are, and never in the animation itself.
+extras=$(seq -s , -f 'extra_%g' 500)
+sed "1s/\$/,$extras/; 2,\$s/\$/,$(seq -s , 500)/" team.csv > wide.csv
+echo "squat: ignoring unknown columns: $extras" | sed 's/,/, /g' > warning
+expect_exit 0 "$PROGRAM" wide.csv --out wide.svg
+cmp wide.svg squat.svg
+cmp out report
+cmp err warning
+expect_exit 0 "$PROGRAM" wide.csv --out /dev/stdout
+cmp out squat.svg
+cat warning report | cmp - err
+expect_exit 0 "$PROGRAM" wide.csv --out /dev/stderr
+cmp err squat.svg
+cat warning report | cmp - out
+
 # There's no limit on how many are compared, so try a whole club, and again with the longest loop.
 head -n 1 team.csv > club.csv
 for n in $(seq 200); do
