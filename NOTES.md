@@ -24,6 +24,7 @@ None.
 11. I take just the seconds that my coach entered to go down.
 12. My tempo never changes my depth, my limit, my leverage or what's suggested to me.
 13. The lean beside a suggestion is the one that I get at the goal when I enter it.
+14. If a column with a heading is ignored, I'm told.
 
 ## Other rules
 
@@ -68,5 +69,7 @@ None.
   less is drawn without plates.
 - A name wider than 22 characters is cut short in the picture. One made of very wide capitals can still
   run past its panel.
-- Columns may come in any order, and unknown ones are ignored.
+- Columns may come in any order.
+- Ignored columns are named once the whole file has been read, so not if a cell or the header is refused.
+  If the animation itself goes to standard error, that line goes to standard output.
 - An existing output file is replaced, unless it's the file of lifters.

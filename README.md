@@ -75,6 +75,11 @@ The CSV file has a header, and a row for each lifter. One row will do.
 Angles may have up to two decimals. The last three columns may be missing or blank, which means 0,
 `high` and 2. Any other setup follows the name, as in `Ben (low bar, 20 mm heel, 4 s down)`.
 
+Any other column is ignored, even if it's a near miss, and one line on standard error names those that
+have a heading:
+
+    squat: ignoring unknown columns: Heel_mm, Down_s
+
 A wedge tips the whole foot forward, and the ankle's bend is the shin's lean less that tilt, so it can be
 negative. A heel is refused if it's over a third of the foot's length, or if its tilt plus `ankle_deg` is
 over 90°.

@@ -100,6 +100,9 @@ pub NoLifters is Shown {
   fn text(self) -> LogLine { "there are no lifters: add a row for each below the header" }
 }
 
+// What `trim_cells` takes off.
+const padding = ascii_set(" \t")
+
 pub fn read_lifters(text: Str) -> List<Entry> {
   claim if succeeds { result.size > 0 }
 
@@ -111,4 +114,17 @@ pub fn read_lifters(text: Str) -> List<Entry> {
   rows = csv.decode<Row>(text, ',', options)
   if rows.is_empty() { fail NoLifters {} }
   rows.map(row => row.with_setup())
+}
+
+// Returns the header's cells, trimmed as they are when a column is looked up.
+fn headings_of(text: Str) -> List<Text> {
+  var reader = csv.reader(text, ',')
+  if reader.next() { reader.row.map(cell => "{cell.trim_chars(padding)}") } else { [] }
+}
+
+// Returns the headings of the columns that aren't read, once each and in order, apart from blanks.
+pub fn unknown_columns(text: Str) -> List<Text> {
+  known = csv.column_names<Row>()
+  Set.of(headings_of(text).filter(one => not known.has(one) and not unicode.trim(one).is_empty()))
+    .keys()
 }

@@ -4,7 +4,7 @@ import parallel
 import system
 import ./descent { descend }
 import ./goal { Goal, Lift, lift }
-import ./lifter { read_lifters }
+import ./lifter { read_lifters, unknown_columns }
 import ./picture { picture }
 import ./report { summary }
 
@@ -35,6 +35,18 @@ fn Failure.report(self, message: Str) -> u8 {
   io.report(@exit_code, "squat: {system.unquoted_line(message)}")
 }
 
+// The line makes way, to standard output, if the animation itself goes to standard error.
+fn name_ignored(columns: [Text], output: Path) {
+  if columns.is_empty() { return }
+
+  line = system.unquoted_line("squat: ignoring unknown columns: {columns.join(", ")}")
+  if io.is_same_file(output, "/dev/stderr") {
+    io.write_stdout("{line}\n")
+  } else {
+    io.print_error("{line}")
+  }
+}
+
 // The report makes way, to standard error, if the animation itself goes to standard output.
 fn save_and_report(lifts: [Lift], output: Path) {
   is_stdout_taken = io.is_same_file(output, "/dev/stdout")
@@ -55,7 +67,14 @@ fn main() -> u8 {
     return Failure.bad_command.report("the animation would overwrite the lifters")
   }
 
-  squats = read_lifters(text).map(entry => (descend(entry.lifter), entry.down_s)) catch e {
+  (entries, ignored) = (read_lifters(text), unknown_columns(text)) catch e {
+    return Failure.bad_lifter.report("{e}")
+  }
+
+  // This comes before anyone is refused for their balance, which an ignored column may explain.
+  name_ignored(ignored, output) catch e { return Failure.lost_output.report("{e}") }
+
+  squats = entries.map(entry => (descend(entry.lifter), entry.down_s)) catch e {
     return Failure.bad_lifter.report("{e}")
   }
 
