@@ -54,6 +54,28 @@ test "each lifter is reported, in the file's order" with scenarios {
   })
 }
 
+test "leverage is marked as the bottom's, and has its peak beside it" with scenarios {
+  stdout = """
+    Cy is limited by the hip: stops 30° below parallel, back leans 30°
+      ankle          34.7° of 45°
+      knee           155° of 155°    ran out too
+      hip            150° of 150°    <- the limit
+      hip leverage   19 cm, 239 N·m  at the bottom; peak 300 N·m
+      knee leverage  18 cm, 256 N·m  at the bottom; peak 274 N·m
+
+    Cy is limited by the knee: stops at parallel, back leans 60°
+      ankle          19.9° of 45°
+      knee           110° of 110°    <- the limit
+      hip            150° of 150°    ran out too
+      hip leverage   36 cm, 458 N·m  at the bottom; peak 459 N·m
+      knee leverage  8 cm, 116 N·m   at the bottom; peak 263 N·m
+
+    """
+  with_team(["Cy,42,42,50,26,75,80,45,155,150", "Cy,42,42,50,26,75,80,45,110,150"], () => {
+    expect run_command("team.csv") == CommandResult { stdout }
+  })
+}
+
 test "a setup that isn't the default follows the name" with scenarios {
   with_setups(["{ben},,", "{ben},20,", "{ben},,low", "{ben},0,front", "{ben},20,low"], () => {
     expect run_command("team.csv") == CommandResult { stdout: ben_in_each_setup }
