@@ -1,8 +1,8 @@
 import ./descent { descend }
 import ./goal { Goal, lift }
-import ./lifter { BarPosition, Degrees, Lifter }
+import ./lifter { BarPosition, Degrees, Lifter, Tempo }
 import ./remedies { Dial }
-import ./samples { Person, average }
+import ./samples { Person, average, model_torques }
 
 // With no bend at the ankle, the thigh gets exactly as far as the knee bends.
 test "depth is told from parallel" {
@@ -90,4 +90,35 @@ test "each suggestion ends with the lean that entering it gives" (person: Person
 test "so does one for a lifter who would end on the floor" {
   free = Lifter { ..average, shin_cm: 28.0, ankle_deg: 70, knee_deg: 180, hip_deg: 160 }
   expect expect_true_leans(descend(free), 30) == 2
+}
+
+fn peak_in(report: Str, joint: Str) -> F64? {
+  row = try report.lines().first_where(line => line.starts_with("  {joint} leverage"))
+  peak = try row.cut_text("  at the bottom; peak ").1
+  F64(try (try peak.strip_suffix(" N·m")).to_int())
+}
+
+fn expect_true_peaks(one: Lift) {
+  both = one.squat.poses.map(pose => model_torques(one.squat.lifter, pose))
+  for (joint, torques) in [("hip", both.map(pair => pair.0)), ("knee", both.map(pair => pair.1))] {
+    peak = peak_in(summary(one), joint) else panic("the report gives no peak")
+
+    // The peak is rounded to a whole number.
+    expect torques.all(torque => torque.abs() <= peak.abs() + 0.500001)
+    expect torques.any(torque => (torque - peak).abs() <= 0.500001)
+  }
+}
+
+test "no pose puts more on a joint than its peak, and some pose puts just that" (lifter: Lifter) {
+  squat = descend(Lifter { ..lifter, name: "Avery" }) catch _ { return }
+  expect_true_peaks(Lift { squat })
+}
+
+test "that holds for people too, at any tempo and goal" (
+  person: Person,
+  down_s: Tempo,
+  goal: Goal?,
+) {
+  if person.is_top_heavy() { return }
+  expect_true_peaks(lift(descend(person.lifter()), down_s, goal))
 }

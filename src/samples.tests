@@ -40,6 +40,19 @@ pub fn model_offset(lifter: Lifter, pose: Pose) -> F64 {
   moment / (body + bar)
 }
 
+// Returns the torques at the hip and the knee in newton meters, worked out in the same way.
+pub fn model_torques(lifter: Lifter, pose: Pose) -> (F64, F64) {
+  thigh = (F64(pose.thigh) / 100.0).to_radians()
+  back = (F64(pose.back) / 100.0).to_radians()
+  (body, bar) = (lifter.body_kg, lifter.bar_kg)
+  bar_height = if lifter.bar_position is :low { 0.85 } else { 1.0 }
+  bar_ahead = if lifter.bar_position is :front { 0.1 } else { -0.1 }
+  by_back = lifter.torso_cm * back.sin() * ((0.497 * 0.5 + 0.1 * 0.8 + 0.081 * 1.3) * body)
+    + lifter.torso_cm * (back.sin() * bar_height + back.cos() * bar_ahead) * bar
+  by_thigh = lifter.thigh_cm * thigh.sin() * ((0.678 + 0.2 * 0.567) * body + bar)
+  (by_back * 0.0980665, (by_thigh - by_back) * 0.0980665)
+}
+
 // Returns how far the hip is above the ankle, in centimeters.
 pub fn model_hip_height(lifter: Lifter, pose: Pose) -> F64 {
   lifter.shin_cm * (F64(pose.shin) / 100.0).to_radians().cos()
