@@ -25,6 +25,7 @@ None.
 12. My tempo never changes my depth, my limit, my leverage or what's suggested to me.
 13. The lean beside a suggestion is the one that I get at the goal when I enter it.
 14. If a column with a heading is ignored, I'm told.
+15. No pose of my squat puts more on my hip or knee than its peak, and some pose puts just that.
 
 ## Other rules
 
@@ -56,8 +57,8 @@ None.
   longer and set off later. Everyone pauses and comes up together.
 - The loop is 4 seconds longer than the slowest tempo, even if that lifter can't go down at all.
 - A viewer that can't animate shows the bottom.
-- Apart from those at the goal, the numbers in the picture and the report are those at the bottom, which
-  needn't be the peak.
+- Apart from those at the goal, the numbers in the picture are those at the bottom. Only the report gives
+  the peaks.
 - Someone who misses the goal by less than half a degree can read "stops at parallel" and "misses the
   goal by 0.1°" together.
 - The goal's dashed line moves with the knee. It's cut short where it would leave the panel or go through

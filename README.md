@@ -17,18 +17,19 @@ weight and flexibility, but Ben has longer thighs and a shorter torso:
       ankle          35.7° of 36°
       knee           145° of 145°    ran out too
       hip            135° of 135°    <- the limit
-      hip leverage   17 cm, 215 N·m
-      knee leverage  19 cm, 261 N·m
+      hip leverage   17 cm, 215 N·m  at the bottom; peak 276 N·m
+      knee leverage  19 cm, 261 N·m  at the bottom; peak 261 N·m
 
     Ben is limited by the ankle: stops 9° above parallel, back leans 54°
       ankle          36° of 36°      <- the limit
       knee           116.9° of 145°
       hip            135° of 135°    ran out too
-      hip leverage   31 cm, 382 N·m
-      knee leverage  18 cm, 247 N·m
+      hip leverage   31 cm, 382 N·m  at the bottom; peak 385 N·m
+      knee leverage  18 cm, 247 N·m  at the bottom; peak 247 N·m
 
 Leverage is the level distance from a joint to the line of all the weight above it, and the torque
 that this puts on both legs together. It's negative if the weight would straighten the joint.
+The peak is that joint's largest torque, whichever way it acts, in any pose from standing to the bottom.
 
 The exit code is 1 for a mistake in the lifters, 2 for a wrong command or a file that can't be read,
 and 3 if the output can't be written.

@@ -3,6 +3,7 @@ import markup
 import ./body { Lever, hip_lever, knee_lever }
 import ./descent { Squat }
 import ./joints { Joint }
+import ./peaks { peaks_of }
 import ./report { bend_text, lever_text }
 import ./svg { animate, number }
 import ./timeline { Frame, Timeline }
@@ -12,13 +13,8 @@ const full_width = 160.0
 
 // Returns the greatest torque at either joint, anywhere in the squat.
 pub fn peak_torque_nm(squat: Squat) -> F64 {
-  var peak = 0.0
-  for pose in squat.poses {
-    peak = max(peak, hip_lever(squat.lifter, pose).torque_nm().abs())
-    peak = max(peak, knee_lever(squat.lifter, pose).torque_nm().abs())
-  }
-
-  peak
+  peaks = peaks_of(squat)
+  max(peaks.hip_nm.abs(), peaks.knee_nm.abs())
 }
 
 fn gauge(

@@ -36,15 +36,15 @@ const ana_and_ben = """
     ankle          35.7° of 36°
     knee           145° of 145°    ran out too
     hip            135° of 135°    <- the limit
-    hip leverage   17 cm, 215 N·m
-    knee leverage  19 cm, 261 N·m
+    hip leverage   17 cm, 215 N·m  at the bottom; peak 276 N·m
+    knee leverage  19 cm, 261 N·m  at the bottom; peak 261 N·m
 
   Ben is limited by the ankle: stops 9° above parallel, back leans 54°
     ankle          36° of 36°      <- the limit
     knee           116.9° of 145°
     hip            135° of 135°    ran out too
-    hip leverage   31 cm, 382 N·m
-    knee leverage  18 cm, 247 N·m
+    hip leverage   31 cm, 382 N·m  at the bottom; peak 385 N·m
+    knee leverage  18 cm, 247 N·m  at the bottom; peak 247 N·m
 
   """
 
@@ -87,36 +87,36 @@ const ben_in_each_setup = """
     ankle          36° of 36°      <- the limit
     knee           116.9° of 145°
     hip            135° of 135°    ran out too
-    hip leverage   31 cm, 382 N·m
-    knee leverage  18 cm, 247 N·m
+    hip leverage   31 cm, 382 N·m  at the bottom; peak 385 N·m
+    knee leverage  18 cm, 247 N·m  at the bottom; peak 247 N·m
 
   Ben (20 mm heel) is limited by the ankle: stops 3° above parallel, back leans 48°
     ankle          36° of 36°      <- the limit
     knee           127.7° of 145°
     hip            135° of 135°    ran out too
-    hip leverage   28 cm, 345 N·m
-    knee leverage  21 cm, 291 N·m
+    hip leverage   28 cm, 345 N·m  at the bottom; peak 348 N·m
+    knee leverage  21 cm, 291 N·m  at the bottom; peak 291 N·m
 
   Ben (low bar) is limited by the ankle: stops 15° above parallel, back leans 60°
     ankle          36° of 36°      <- the limit
     knee           110.7° of 145°
     hip            135° of 135°    ran out too
-    hip leverage   29 cm, 368 N·m
-    knee leverage  18 cm, 247 N·m
+    hip leverage   29 cm, 368 N·m  at the bottom; peak 369 N·m
+    knee leverage  18 cm, 247 N·m  at the bottom; peak 247 N·m
 
   Ben (front bar) is limited by the ankle: stops 12° above parallel, back leans 45°
     ankle          36° of 36°      <- the limit
     knee           114.5° of 145°
     hip            123.5° of 135°
-    hip leverage   30 cm, 378 N·m
-    knee leverage  18 cm, 247 N·m
+    hip leverage   30 cm, 378 N·m  at the bottom; peak 378 N·m
+    knee leverage  18 cm, 247 N·m  at the bottom; peak 247 N·m
 
   Ben (low bar, 20 mm heel) is limited by the ankle: stops 9° above parallel, back leans 54°
     ankle          36° of 36°      <- the limit
     knee           121.5° of 145°
     hip            135° of 135°    ran out too
-    hip leverage   27 cm, 338 N·m
-    knee leverage  21 cm, 291 N·m
+    hip leverage   27 cm, 338 N·m  at the bottom; peak 340 N·m
+    knee leverage  21 cm, 291 N·m  at the bottom; peak 291 N·m
 
   """
 
@@ -169,8 +169,8 @@ test "a tempo comes last in the setup, and is never suggested" with scenarios {
       ankle          36° of 36°      <- the limit
       knee           121.5° of 145°
       hip            135° of 135°    ran out too
-      hip leverage   27 cm, 338 N·m
-      knee leverage  21 cm, 291 N·m
+      hip leverage   27 cm, 338 N·m  at the bottom; peak 340 N·m
+      knee leverage  21 cm, 291 N·m  at the bottom; peak 291 N·m
       misses the goal by 9.1°; any one of these would reach it:
         9° more at the ankle: back leans 45°
         11° more at the hip: back leans 56°
@@ -181,8 +181,8 @@ test "a tempo comes last in the setup, and is never suggested" with scenarios {
       ankle          36° of 36°      ran out too
       knee           139.6° of 145°
       hip            135° of 135°    <- the limit
-      hip leverage   26 cm, 329 N·m
-      knee leverage  22 cm, 302 N·m
+      hip leverage   26 cm, 329 N·m  at the bottom; peak 349 N·m
+      knee leverage  22 cm, 302 N·m  at the bottom; peak 302 N·m
       at the goal: back leans 40°; hip 28 cm, 349 N·m; knee 21 cm, 288 N·m
 
     """
@@ -232,8 +232,8 @@ test "a millimeter decides whether the goal is reached" with scenarios {
       ankle          36° of 36°      <- the limit
       knee           132.6° of 145°
       hip            135° of 135°    ran out too
-      hip leverage   26 cm, 327 N·m
-      knee leverage  22 cm, 310 N·m
+      hip leverage   26 cm, 327 N·m  at the bottom; peak 330 N·m
+      knee leverage  22 cm, 310 N·m  at the bottom; peak 310 N·m
       misses the goal by 0.1°; any one of these would reach it:
         1° more at the ankle: back leans 44°
         1° more at the hip: back leans 45°
@@ -244,24 +244,24 @@ test "a millimeter decides whether the goal is reached" with scenarios {
       ankle          36° of 36°      <- the limit
       knee           133.2° of 145°
       hip            135° of 135°    ran out too
-      hip leverage   26 cm, 325 N·m
-      knee leverage  23 cm, 313 N·m
+      hip leverage   26 cm, 325 N·m  at the bottom; peak 328 N·m
+      knee leverage  23 cm, 313 N·m  at the bottom; peak 313 N·m
       at the goal: back leans 45°; hip 26 cm, 327 N·m; knee 22 cm, 311 N·m
 
     Ben (front bar, 20 mm heel) is limited by the hip: stops 6° below parallel, back leans 39°
       ankle          36° of 36°      ran out too
       knee           136.3° of 145°
       hip            135° of 135°    <- the limit
-      hip leverage   27 cm, 343 N·m
-      knee leverage  21 cm, 291 N·m
+      hip leverage   27 cm, 343 N·m  at the bottom; peak 350 N·m
+      knee leverage  21 cm, 291 N·m  at the bottom; peak 291 N·m
       at the goal: back leans 40°; hip 28 cm, 350 N·m; knee 21 cm, 287 N·m
 
     Ben (front bar) is limited by the ankle: stops 20° above parallel, back leans 45°
       ankle          33° of 33°      <- the limit
       knee           103.3° of 145°
       hip            115.3° of 135°
-      hip leverage   30 cm, 378 N·m
-      knee leverage  16 cm, 222 N·m
+      hip leverage   30 cm, 378 N·m  at the bottom; peak 378 N·m
+      knee leverage  16 cm, 222 N·m  at the bottom; peak 222 N·m
       misses the goal by 19.8°; any one of these would reach it:
         5° more at the ankle: back leans 45°
         heel of 17 mm: back leans 45°
@@ -282,8 +282,8 @@ test "only the changes that get there are listed, in order" with scenarios {
       ankle          15.5° of 45°
       knee           112° of 112°    <- the limit
       hip            150° of 150°    ran out too
-      hip leverage   35 cm, 366 N·m
-      knee leverage  5 cm, 62 N·m
+      hip leverage   35 cm, 366 N·m  at the bottom; peak 367 N·m
+      knee leverage  5 cm, 62 N·m    at the bottom; peak 196 N·m
       misses the goal by 3.5°; any one of these would reach it:
         6° more at the knee: back leans 49°
         9° more at the hip: back leans 59°
@@ -292,16 +292,16 @@ test "only the changes that get there are listed, in order" with scenarios {
       ankle          22° of 22°      <- the limit
       knee           71.9° of 118°
       hip            108° of 108°    ran out too
-      hip leverage   30 cm, 305 N·m
-      knee leverage  9 cm, 105 N·m
+      hip leverage   30 cm, 305 N·m  at the bottom; peak 305 N·m
+      knee leverage  9 cm, 105 N·m   at the bottom; peak 105 N·m
       misses the goal by 50.1°; no one change would reach it
 
     Ana (low bar) is limited by the ankle: stops 4° below parallel, back leans 34°
       ankle          34° of 34°      <- the limit
       knee           127.9° of 145°
       hip            128° of 128°    ran out too
-      hip leverage   21 cm, 257 N·m
-      knee leverage  18 cm, 247 N·m
+      hip leverage   21 cm, 257 N·m  at the bottom; peak 261 N·m
+      knee leverage  18 cm, 247 N·m  at the bottom; peak 247 N·m
       misses the goal by 6.1°; any one of these would reach it:
         6° more at the ankle: back leans 28°
         6° more at the hip: back leans 34°
@@ -321,16 +321,16 @@ test "a goal on a wedge, with an ankle that's bent back" with scenarios {
       ankle          -11.1° of 30°
       knee           20° of 20°      <- the limit
       hip            59.8° of 120°
-      hip leverage   23 cm, 145 N·m
-      knee leverage  -5 cm, -41 N·m
+      hip leverage   23 cm, 145 N·m  at the bottom; peak 145 N·m
+      knee leverage  -5 cm, -41 N·m  at the bottom; peak -41 N·m
       misses the goal by 75°; no one change would reach it
 
     Flo (front bar, 25 mm heel) is limited by the hip: stops 31° below parallel, back leans 19°
       ankle          23.9° of 48°
       knee           150° of 150°    ran out too
       hip            140° of 140°    <- the limit
-      hip leverage   18 cm, 273 N·m
-      knee leverage  16 cm, 265 N·m
+      hip leverage   18 cm, 273 N·m  at the bottom; peak 370 N·m
+      knee leverage  16 cm, 265 N·m  at the bottom; peak 265 N·m
       at the goal: back leans 29°; hip 25 cm, 369 N·m; knee 16 cm, 254 N·m
 
     """
@@ -345,8 +345,8 @@ test "a suggestion shows the lean that it takes, in the report and the panel" wi
       ankle          20.2° of 33°
       knee           105° of 105°    <- the limit
       hip            148° of 148°    ran out too
-      hip leverage   31 cm, 174 N·m
-      knee leverage  9 cm, 58 N·m
+      hip leverage   31 cm, 174 N·m  at the bottom; peak 175 N·m
+      knee leverage  9 cm, 58 N·m    at the bottom; peak 112 N·m
       misses the goal by 5.2°; any one of these would reach it:
         8° more at the knee: back leans 58°
         29° more at the hip: back leans 87°
@@ -355,8 +355,8 @@ test "a suggestion shows the lean that it takes, in the report and the panel" wi
       ankle          15° of 33°
       knee           105° of 105°    <- the limit
       hip            177° of 177°    ran out too
-      hip leverage   35 cm, 199 N·m
-      knee leverage  5 cm, 34 N·m
+      hip leverage   35 cm, 199 N·m  at the bottom; peak 199 N·m
+      knee leverage  5 cm, 34 N·m    at the bottom; peak 112 N·m
       at the goal: back leans 87°; hip 35 cm, 199 N·m; knee 5 cm, 34 N·m
 
     """

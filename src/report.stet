@@ -5,6 +5,7 @@ import ./descent { Squat }
 import ./goal { Lift, Outcome }
 import ./joints { Joint }
 import ./lifter { Lifter, default_tempo }
+import ./peaks { peaks_of }
 import ./remedies { Change, Remedy }
 
 fn whole(number: F64) -> Int {
@@ -59,6 +60,8 @@ fn joint_remark(squat: Squat, joint: Joint) -> Str {
   }
 }
 
+fn peak_remark(peak_nm: F64) -> Text { "at the bottom; peak {whole(peak_nm)} N·m" }
+
 pub fn levers_text(lifter: Lifter, pose: Pose) -> Text {
   "hip {lever_text(hip_lever(lifter, pose))}; knee {lever_text(knee_lever(lifter, pose))}"
 }
@@ -106,8 +109,9 @@ pub fn summary(lift: Lift) -> Text {
     rows.push(["  {joint.name}", bend_text(squat, joint), joint_remark(squat, joint)])
   }
 
-  rows.push(["  hip leverage", lever_text(hip_lever(lifter, bottom))])
-  rows.push(["  knee leverage", lever_text(knee_lever(lifter, bottom))])
+  peaks = peaks_of(squat)
+  rows.push(["  hip leverage", lever_text(hip_lever(lifter, bottom)), peak_remark(peaks.hip_nm)])
+  rows.push(["  knee leverage", lever_text(knee_lever(lifter, bottom)), peak_remark(peaks.knee_nm)])
   who = if setup_text(lift) is some(setup) { "{lifter.name} ({setup})" } else { lifter.name }
   headline = "{who} is {limit_text(squat)}: stops {depth_text(squat)}, {lean_text(bottom)}"
   ending = if lift.attempt is some(attempt) { goal_lines(lifter, attempt.outcome) } else { "" }
