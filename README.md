@@ -116,14 +116,16 @@ its answers are only tested.
   the way down or 0.01° deeper.
 - Everyone reaches the bottom on the same frame and leaves it on the same frame, apart from someone
   who can't go down at all.
+- No pose puts more torque on the hip or the knee than its peak, and some pose puts just that, before
+  it's rounded. That a pose's torque is worked out correctly is only tested.
 
 **Proved** of a tempo, in frames, at 25 to a second:
 - Each lifter takes just their own seconds to ease down, and stands until then. At half time the thigh
   has turned halfway.
 - The pause and the way up take as long at every tempo. The loop starts and ends standing, and is four
   seconds longer than the slowest tempo.
-- The depth, the limit, the poses and the answer to a goal are the same at every tempo. So is the
-  leverage, which is worked out from the lifter and the pose alone.
+- The depth, the limit, the poses and the answer to a goal are the same at every tempo. So are the
+  leverage and its peaks, which are worked out from the lifter and the poses alone.
 
 **Proved** of a goal:
 - Asking for one leaves the squat as it was.

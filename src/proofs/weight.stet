@@ -190,3 +190,46 @@ proof fn offset_is_plain(lifter: Lifter, pose: Pose) {
     1e-10,
   )
 }
+
+// A torque that's not a number couldn't be compared with a peak.
+pub spec fn has_finite_torques(lifter: Lifter, pose: Pose) -> Bool {
+  hip_lever(lifter, pose).torque_nm().abs() <= 1e10
+    and knee_lever(lifter, pose).torque_nm().abs() <= 1e10
+}
+
+pub proof fn torques_are_finite(lifter: Lifter, pose: Pose) {
+  require is_within_half_turn(pose)
+  claim has_finite_torques(lifter, pose)
+
+  foot_sways_little(lifter, pose)
+  leaning_is_well_behaved(pose.shin)
+  leaning_is_well_behaved(-pose.thigh)
+  leaning_is_well_behaved(pose.back)
+  spec bones = skeleton(lifter, pose)
+  moments_regroup(lifter, bones, sway_of(lifter, pose))
+  upper_body_adds_up(lifter, bones)
+  thighs_are_in_reach(lifter, bones.knee, bones.hip)
+  spec upper = load_above_hip(lifter, bones)
+  levers_are_short(lifter, bones, upper, Part.thighs.load(lifter, bones.knee, bones.hip))
+}
+
+spec fn is_modest(load: Load) -> Bool { 0.02 <= load.kg <= 201.0 and load.center.x.abs() <= 1000.0 }
+
+proof fn thighs_are_in_reach(lifter: Lifter, knee: Point, hip: Point) {
+  require knee.x.abs() <= 252.0, hip.x.abs() <= 453.0
+  claim is_modest(Part.thighs.load(lifter, knee, hip))
+}
+
+proof fn levers_are_short(lifter: Lifter, bones: Skeleton, upper: Load, thighs: Load) {
+  spec kg = lifter.bar_kg + lifter.body_kg
+
+  require is_in_reach(bones), is_modest(thighs), upper.center.x.abs() <= 1100.0
+  require (upper.kg - (lifter.bar_kg + 0.678 * lifter.body_kg)).abs() <= 1e-14 * kg
+
+  spec both = upper.plus(thighs)
+  spec hip = Lever { joint: bones.hip, load: upper, arm_cm: upper.center.x - bones.hip.x }
+  spec knee = Lever { joint: bones.knee, load: both, arm_cm: bones.knee.x - both.center.x }
+  claim hip.torque_nm().abs() <= 1e10 and knee.torque_nm().abs() <= 1e10
+
+  prove 0.5 <= upper.kg <= 1700.0
+}
