@@ -518,6 +518,23 @@ test "the loop is four seconds longer than the slowest tempo, at 25 frames a sec
   })
 }
 
+test "names that differ only at the end are told apart, and a wide one is set smaller"
+    with scenarios {
+  names = ["Alexandra Richardson (May)", "Alexandra Richardson (June)", "WWWWWWWWWWWWWWWWWWWWWW"]
+  rows = names.map(name => ana.replace("Ana", name))
+  with_team(rows.map(row => row[..]), () => {
+    result = run_command("team.csv")
+    svg = read_file("squat.svg") else panic("it was saved")
+    for name in names {
+      expect result.stdout.contains("{name} is limited by the hip")
+        and svg.contains(">{name}</text>")
+    }
+
+    // 22 Ws are 20.8 em wide, and a card is 408 pixels.
+    expect svg.contains("font-size: 19px'>WWW")
+  })
+}
+
 test "a name can't add markup" with scenarios {
   with_team(["<b>Cy & Di,42,38,54,25,70,80,36,145,135"], () => {
     expect run_command("team.csv").exit_code == 0
