@@ -68,8 +68,10 @@ None.
 - Bends are printed to 0.1°, so a joint can read "36° of 36°" just before it has run out.
 - Flesh, head and plates are only for looks, and may overlap each other or the floor. A bar of 20 kg or
   less is drawn without plates.
-- A name wider than 22 characters is cut short in the picture. One made of very wide capitals can still
-  run past its panel.
+- A name's 40 characters are those that a reader sees, so an accent or a joined emoji adds none. Two longer
+  names that differ only in the middle still look the same in the picture.
+- A name is sized for Helvetica or Arial. Scripts other than Latin, Greek and Cyrillic get a generous guess,
+  so they shrink a little early. In a font that's wider still, a name is cut off at its panel's edge.
 - Columns may come in any order.
 - Ignored columns are named once the whole file has been read, so not if a cell or the header is refused.
   If the animation itself goes to standard error, that line goes to standard output.

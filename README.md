@@ -76,6 +76,9 @@ The CSV file has a header, and a row for each lifter. One row will do.
 Angles may have up to two decimals. The last three columns may be missing or blank, which means 0,
 `high` and 2. Any other setup follows the name, as in `Ben (low bar, 20 mm heel, 4 s down)`.
 
+A panel shows a name of up to 40 characters whole, in smaller type if need be. A longer one keeps its
+first 20 and its last 19, with "…" between. The report has every name in full.
+
 Any other column is ignored, even if it's a near miss, and one line on standard error names those that
 have a heading:
 
@@ -169,3 +172,6 @@ mixed ones, with its own small viewer and no browser. It measures the figures, t
   leverage
 - a goal adds its dashed line and the report's new lines, one below another, and changes no figure
 - a viewer that can't animate shows the bottom.
+
+test/names.py measures about 150 names in Chromium, if that's installed, to see that each fits its panel
+and that the short ones keep their size.

@@ -531,7 +531,7 @@ test "names that differ only at the end are told apart, and a wide one is set sm
     }
 
     // 22 Ws are 20.8 em wide, and a card is 408 pixels.
-    expect svg.contains("font-size: 19px'>WWW")
+    expect svg.contains("font-size: 19.06px'>WWW")
   })
 }
 

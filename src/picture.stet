@@ -1,12 +1,12 @@
 // Lays the lifters out side by side, all to one scale, as an animated SVG file.
 import markup
-import unicode
 import ./body { skeleton }
 import ./descent { Squat }
 import ./figure { figure, reach }
 import ./gauges { gauges, peak_torque_nm }
 import ./goal { Goal, Lift, thigh_at }
 import ./marks { bar_trail, goal_line, lever_marks, plumb_line }
+import ./names { shortened, size_to_fit }
 import ./report {
   depth_text, from_parallel, lean_text, levers_text, miss_text, limit_text, remedy_text, setup_text,
 }
@@ -15,6 +15,8 @@ import ./timeline { Timeline, timelines_for }
 
 // These are in pixels.
 const panel_width = 420
+const name_room = panel_width - 24
+const name_size = 24.0  // as in style.html
 const gauges_end_y = 714
 const line_height = 20
 const legend_height = 88
@@ -43,6 +45,18 @@ fn largest_scale(squat: Squat) -> F64 {
   min(stage_width / 2.0 / half_width, stage_height / height)
 }
 
+// A viewer's font may be wider than any that was allowed for, so names also end at the card's edge.
+fn name_clip() -> Html {
+  "<clipPath id='name-room'><rect x='{6 - panel_width / 2}' y='6' width='{panel_width - 12}' height='72'/></clipPath>"
+}
+
+fn name_line(name: Str) -> Html {
+  shown = shortened(name)
+  size = size_to_fit(shown, name_room)
+  if size >= name_size { return "<text class='name' y='38'>{shown}</text>" }
+  "<text class='name' y='38' style='font-size: {size}px'>{shown}</text>"
+}
+
 fn heading(lift: Lift) -> Html {
   lifter = lift.squat.lifter
   setup: Html = if setup_text(lift) is some(text) {
@@ -52,7 +66,7 @@ fn heading(lift: Lift) -> Html {
   }
 
   """
-    <text class='name' y='38'>{unicode.truncate(lifter.name, 22)}</text>
+    {name_line(lifter.name)}
     <text class='note' y='60'>shin {number(lifter.shin_cm)} · thigh {number(lifter.thigh_cm)} · torso {number(lifter.torso_cm)} · foot {number(lifter.foot_cm)} cm</text>
     <text class='note' y='78'>body {number(lifter.body_kg)} kg · bar {number(lifter.bar_kg)} kg{setup}</text>
     """
@@ -152,7 +166,8 @@ pub fn picture(lifts: [Lift]) -> Text {
   file: Html = """
     <svg xmlns='http://www.w3.org/2000/svg' width='{width}' height='{page_height}' viewBox='0 0 {width} {page_height}'>
     <title>A squat for your bones</title>
-    {style}<rect class='page' width='{width}' height='{page_height}'/>
+    {style}{name_clip()}
+    <rect class='page' width='{width}' height='{page_height}'/>
     {panels}<g class='legend' transform='translate({width / 2} {panel_height + 15})'>{legend}{key}</g></svg>
 
     """

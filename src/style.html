@@ -1,6 +1,6 @@
 <style>
 text { font: 14px Helvetica, Arial, sans-serif; fill: #2b2f36; text-anchor: middle }
-.name { font-size: 24px; font-weight: bold; fill: currentColor }
+.name { font-size: 24px; font-weight: bold; fill: currentColor; clip-path: url(#name-room) }
 .note { font-size: 12px; fill: #666c76 }
 .setup { font-size: 14px; font-weight: bold; fill: currentColor }
 .verdict { font-size: 20px; font-weight: bold; fill: #d22f27 }

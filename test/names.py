@@ -17,7 +17,7 @@ SHORT = [
 
 # Forty of one character show whether that one was taken for narrower than it is.
 CHARACTERS = (string.ascii_letters + string.digits + string.punctuation
-              + "ÆœßøłÉťƠǄЖШЩЮЉжмщыюΜΩΎωψשםسصفطԽ—…‱⟺💪𝕸山ᙶ")
+              + "ÆœßøłÉťƠǄЖШЩЮЉжмщыюΜΩΎωψשםسصفطԽ—…‱⟺💪𝕸山ᙶꙬﬗᚅ")
 LONG = [character * 40 for character in CHARACTERS] + [
     "Alexandra Richardson (June)", "W" * 18, "W" * 22, "W" * 41, "W" * 500, "W " * 19 + "W",
     "س " * 19 + "س", "e\u0301" * 40, "👨‍👩‍👧" * 40, "🇸🇪" * 40, "i" * 100 + "W" * 19,
@@ -29,13 +29,22 @@ document.querySelector("pre").textContent = JSON.stringify(
     const name = panel.querySelector(".name");
     const [box, card] = [name.getBBox(), panel.querySelector(".card").getBBox()];
     const margin = Math.min(box.x - card.x, card.x + card.width - box.x - box.width);
-    return [parseFloat(getComputedStyle(name).fontSize), margin];
+    const size = parseFloat(getComputedStyle(name).fontSize);
+
+    // This stands in for a viewer whose font is far wider. The points are just on and off the card.
+    name.replaceChildren("W".repeat(40));
+    name.style.fontSize = "24px";
+    name.scrollIntoView({ inline: "center" });
+    const [edge, line] = [panel.querySelector(".card"), name].map(part => part.getBoundingClientRect());
+    const is_drawn = x => document.elementsFromPoint(x, line.y + line.height / 2).includes(name);
+    const reach = [edge.left - 2, edge.left + 2, edge.right - 2, edge.right + 2].map(is_drawn);
+    return [size, margin, reach];
   }));
 </script>"""
 
 
 def measure(browser, names):
-    """Returns each name's type size, and how far it stays from its card's edges, in pixels."""
+    """Returns each name's type size, its margin on the card, and where a wider one would be drawn."""
     with open("team.csv", "w", encoding="utf-8") as file:
         file.write("name,shin_cm,thigh_cm,torso_cm,foot_cm,body_kg,bar_kg,ankle_deg,knee_deg,hip_deg\n")
         file.writelines('"' + name.replace('"', '""') + '",42,38,54,25,70,80,5,1,135\n' for name in names)
@@ -60,9 +69,11 @@ def main():
         return
 
     faults = []
-    for name, (size, margin) in zip(SHORT + LONG, measure(browser, SHORT + LONG), strict=True):
+    for name, (size, margin, reach) in zip(SHORT + LONG, measure(browser, SHORT + LONG), strict=True):
         if margin < 0:
             faults.append(f"{name} runs {-margin:.0f} pixels past its card")
+        if reach != [False, True, True, False]:
+            faults.append(f"in a wider font, {name} wouldn't end at its card's edges")
         if size > 24 or (name in SHORT and size != 24) or (name.isascii() and size < 10):
             faults.append(f"{name} is set in {size} pixels")
     if faults:
