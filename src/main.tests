@@ -396,6 +396,7 @@ test "a bad cell is refused with its line and column" with scenarios {
     ("Cy,42,38,54,25,70,80,36,181,135", "knee_deg: must be 0 to 180 degrees"),
     ("Cy,42,38,54,25,70,80,36,145,-1", "hip_deg: must be 0 to 180 degrees"),
     (" ,42,38,54,25,70,80,36,145,135", "name: must be one line, and not blank"),
+    ("\u{202a}\u{202c},40,48,46,25,70,80,36,145,135", "name: must be one line, and not blank"),
     ("\u{1b}[2J,42,38,54,25,70,80,36,145,135", "name: must be one line, and not blank"),
   )
   expect_refusal([ana, row], "{message}, on line 3")
@@ -424,6 +425,14 @@ test "so is one in other units, beside one that's read" with scenarios {
   expect_with_columns("heel_cm,down_s", "3,5", CommandResult {
     stdout: plain_ben().replace("Ben is", "Ben (5 s down) is"),
     stderr: "squat: ignoring unknown columns: heel_cm\n",
+  })
+}
+
+test "two columns called notes are accepted, and named once" with scenarios {
+  team = "notes,{header},notes\nleft knee sore,{ben},retest in May\n"
+  scenarios.run(main, autostart: false, files: [("team.csv", team)], () => {
+    expect run_command("team.csv")
+      == CommandResult { stdout: plain_ben(), stderr: "squat: ignoring unknown columns: notes\n" }
   })
 }
 
@@ -533,6 +542,20 @@ test "names that differ only at the end are told apart, and a wide one is set sm
     // 22 Ws are 20.8 em wide, and a card is 408 pixels.
     expect svg.contains("font-size: 19.06px'>WWW")
   })
+}
+
+test "a pasted name loses its direction marks" with scenarios {
+  hebrew = "\u{5d3}\u{5e0}\u{5d4}"
+  with_team(
+    [ana.replace("Ana", "\u{202a}Jo\u{202c}"), ben.replace("Ben", "{hebrew}\u{200f}")],
+    () => {
+      expect run_command("team.csv")
+        == CommandResult { stdout: ana_and_ben.replace("Ana", "Jo").replace("Ben", hebrew) }
+
+      svg = read_file("squat.svg") else panic("it was saved")
+      expect svg.contains(">Jo</text>") and svg.contains(">{hebrew}</text>")
+    },
+  )
 }
 
 test "a name can't add markup" with scenarios {
