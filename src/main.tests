@@ -458,11 +458,11 @@ fn Heading.written(self) -> Text {
 
 test "unknown columns change nothing, and all that have a heading are named" (
   extras: List<(Heading, Place)>,
+  repeats: Place,
 ) with scenarios {
   var headings = all_columns.split(',').map(name => "{name}")
   var cells = all_cells.split(',').map(cell => "{cell}")
-  for (heading, at) in extras {
-    if headings.has(heading.written()) { continue }
+  for (heading, at) in extras + extras.first_items(repeats) {
     headings.insert(at, heading.written())
     cells.insert(at, "7")
   }
@@ -486,6 +486,20 @@ test "unknown columns change nothing, and all that have a heading are named" (
     expect result
       == CommandResult { ..plain, stderr: if named.is_empty() { "" } else { "{line}\n" } }
     expect result.stderr.count("\n") <= 1 and read_file("squat.svg") == read_file("plain.svg")
+  })
+}
+
+test "a known column that's repeated is refused" with scenarios {
+  at = each(0..13)
+  (column, cell) = (all_columns.split(',').list()[at], all_cells.split(',').list()[at])
+  (again, message) = each(
+    (column, "two columns have the same name, on line 1"),
+    ("{column} ", "{column} : appears twice, on line 2"),
+  )
+  team = "{all_columns},{again}\n{all_cells},{cell}\n"
+  scenarios.run(main, autostart: false, files: [("team.csv", team)], () => {
+    expect run_command("team.csv") == CommandResult { exit_code: 1, stderr: "squat: {message}\n" }
+    expect read_file("squat.svg") is none
   })
 }
 
