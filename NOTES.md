@@ -72,7 +72,7 @@ None.
   names that differ only in the middle still look the same in the picture.
 - A name is sized for Helvetica or Arial. Scripts other than Latin, Greek and Cyrillic get a generous guess,
   so they shrink a little early. In a font that's wider still, a name is cut off at its panel's edge.
-- Columns may come in any order.
+- Columns may come in any order. An unknown one may be repeated, and a known one may not.
 - Ignored columns are named once the whole file has been read, so not if a cell or the header is refused.
   If the animation itself goes to standard error, that line goes to standard output.
 - An existing output file is replaced, unless it's the file of lifters.

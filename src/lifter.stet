@@ -103,28 +103,41 @@ pub NoLifters is Shown {
 // What `trim_cells` takes off.
 const padding = ascii_set(" \t")
 
+fn is_known(heading: Str) -> Bool { csv.column_names<Row>().has(heading.trim_chars(padding)) }
+
+// Returns the headings as they're written, and the line that they're on.
+fn header_of(text: Str) -> (List<Text>, Size) {
+  var reader = csv.reader(text, ',')
+  if reader.next() { (reader.row, reader.line) } else { ([], 1) }
+}
+
 pub fn read_lifters(text: Str) -> List<Entry> {
   claim if succeeds { result.size > 0 }
 
-  options = csv.RecordOptions {
+  // Unknown columns may repeat, and the library can only allow that for all columns or for none.
+  (headings, line) = header_of(text)
+  known = headings.filter(heading => is_known(heading))
+  if Set.of(known).size < known.size { fail csv.ParseError { line, kind: :duplicate_column } }
+
+  layout = csv.Options {
+    header_rules: csv.HeaderRules { duplicate_names: :first },
+    max_row_bytes: text.size,  // A row may be of any length.
+  }
+
+  records = csv.RecordOptions {
     allow_missing: ["heel_mm", "bar_position", "down_s"],
     trim_cells: true,
   }
 
-  rows = csv.decode<Row>(text, ',', options)
+  rows = csv.decode_with<Row>(text, layout, records: records)
   if rows.is_empty() { fail NoLifters {} }
   rows.map(row => row.with_setup())
 }
 
-// Returns the header's cells, trimmed as they are when a column is looked up.
-fn headings_of(text: Str) -> List<Text> {
-  var reader = csv.reader(text, ',')
-  if reader.next() { reader.row.map(cell => "{cell.trim_chars(padding)}") } else { [] }
-}
-
 // Returns the headings of the columns that aren't read, once each and in order, apart from blanks.
 pub fn unknown_columns(text: Str) -> List<Text> {
-  known = csv.column_names<Row>()
-  Set.of(headings_of(text).filter(one => not known.has(one) and not unicode.trim(one).is_empty()))
-    .keys()
+  (headings, _) = header_of(text)
+  unknown =
+    headings.filter(heading => not is_known(heading) and not unicode.trim(heading).is_empty())
+  Set.of(unknown.map(heading => "{heading.trim_chars(padding)}")).keys()
 }

@@ -67,6 +67,11 @@ expect_exit 0 "$PROGRAM" wide.csv --out /dev/stderr
 cmp err squat.svg
 cat warning report | cmp - out
 
+# A note may be of any length.
+{ sed '1s/$/,notes/; 2s/$/,/; 3d' team.csv; printf '%s,' "$(tail -n 1 team.csv)"; seq -s ' ' 500000; } > noted.csv
+expect_exit 0 "$PROGRAM" noted.csv --out noted.svg
+cmp out report
+
 # There's no limit on how many are compared, so try a whole club, and again with the longest loop.
 head -n 1 team.csv > club.csv
 for n in $(seq 200); do
