@@ -77,7 +77,8 @@ Angles may have up to two decimals. The last three columns may be missing or bla
 `high` and 2. Any other setup follows the name, as in `Ben (low bar, 20 mm heel, 4 s down)`.
 
 A panel shows a name of up to 40 characters whole, in smaller type if need be. A longer one keeps its
-first 20 and its last 19, with "…" between. The report has every name in full.
+first 20 and its last 19, with "…" between. The report has every name in full. The invisible direction
+marks of pasted text are dropped from a name, and one with nothing else is blank.
 
 Any other column is ignored, even if it's a near miss, and one line on standard error names those that
 have a heading:

@@ -8,7 +8,7 @@ import ./floor {
 import ./joints {
   Joint, has_run_out, is_parallel_unless_held, is_the_one_to_name, is_within_limits,
 }
-import ./lifter { Lifter }
+import ./lifter { Lifter, Name }
 
 // Someone with short shins and very free joints sits on the floor before any joint stops them.
 pub type Limit = joint(Joint) | floor
@@ -46,7 +46,7 @@ pub fn Squat.at_depth(self, thigh: Angle) -> Pose {
   @poses[thigh - @standing().thigh]
 }
 
-pub data CannotStand { name: Text }
+pub data CannotStand { name: Name }
 
 pub CannotStand is Shown {
   fn text(self) -> Text {

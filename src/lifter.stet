@@ -12,10 +12,33 @@ pub type Degrees = Decimal(2)
 pub type AnkleRange = Degrees where 0 <= it <= 90, "must be 0 to 90 degrees"
 pub type HingeRange = Degrees where 0 <= it <= 180, "must be 0 to 180 degrees"
 
-pub type Name = Text where is_name(it), "must be one line, and not blank"
+pub type Name = distinct Text where is_name(it)
 
 fn is_name(text: Str) -> Bool {
   not unicode.trim(text).is_empty() and not text.chars.any(c => c.is_unsafe_to_print())
+}
+
+// Pasted text can have these, which don't show.
+fn is_direction_mark(c: Char) -> Bool {
+  c is '\u{61c}' | '\u{200e}' | '\u{200f}' | '\u{202a}'..='\u{202e}' | '\u{2066}'..='\u{2069}'
+}
+
+pub Name is Shown {
+  fn text(self) -> Text { Text(self) }
+}
+
+pub Name is FromText {
+  misfit = "must be one line, and not blank"
+
+  // The marks can hide spaces from the trimming of the cell.
+  fn read(text: Str) -> Name? {
+    var visible = ""
+    for c in text.chars {
+      if not is_direction_mark(c) { visible.push_char(c) }
+    }
+
+    Name.of(visible.trim_chars(padding))
+  }
 }
 
 pub type HeelHeight = Int where 0 <= it <= highest_heel_mm, "must be 0 to 50 mm"
@@ -55,7 +78,7 @@ pub fn Lifter.tilt(self) -> Tilt {
   wedge_tilt(@heel_mm, @foot_cm) else panic("a lifter's heel fits their foot")
 }
 
-pub type BadHeel = too_high(name: Text) | too_steep(name: Text)
+pub type BadHeel = too_high(name: Name) | too_steep(name: Name)
 
 pub BadHeel is Shown {
   fn text(self) -> Text {

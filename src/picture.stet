@@ -66,7 +66,7 @@ fn heading(lift: Lift) -> Html {
   }
 
   """
-    {name_line(lifter.name)}
+    {name_line(Str(lifter.name))}
     <text class='note' y='60'>shin {number(lifter.shin_cm)} · thigh {number(lifter.thigh_cm)} · torso {number(lifter.torso_cm)} · foot {number(lifter.foot_cm)} cm</text>
     <text class='note' y='78'>body {number(lifter.body_kg)} kg · bar {number(lifter.bar_kg)} kg{setup}</text>
     """

@@ -1,7 +1,7 @@
 import unicode
 import ./descent { descend }
 import ./goal { lift }
-import ./lifter { Lifter, Tempo }
+import ./lifter { Lifter, Name, Tempo }
 import ./samples { average }
 
 test "any lifter who can stand is drawn with finite numbers" (
@@ -41,7 +41,10 @@ table Letter | written: Str {
 type NameSize = Int where 1 <= it <= 80
 
 fn name_on_panel(name: Str) -> Text {
-  squat = descend(Lifter { ..average, name, knee_deg: 0 }) catch _ { panic("they can stand") }
+  squat = descend(Lifter { ..average, name: Name(name), knee_deg: 0 }) catch _ {
+    panic("they can stand")
+  }
+
   svg = picture([Lift { squat }])
   rest = svg.cut_text("class='name'").1 else panic("a panel has a name")
   (rest.cut('>').1 else panic("its tag ends")).cut('<').0

@@ -112,7 +112,7 @@ pub fn summary(lift: Lift) -> Text {
   peaks = peaks_of(squat)
   rows.push(["  hip leverage", lever_text(hip_lever(lifter, bottom)), peak_remark(peaks.hip_nm)])
   rows.push(["  knee leverage", lever_text(knee_lever(lifter, bottom)), peak_remark(peaks.knee_nm)])
-  who = if setup_text(lift) is some(setup) { "{lifter.name} ({setup})" } else { lifter.name }
+  who = if setup_text(lift) is some(setup) { "{lifter.name} ({setup})" } else { "{lifter.name}" }
   headline = "{who} is {limit_text(squat)}: stops {depth_text(squat)}, {lean_text(bottom)}"
   ending = if lift.attempt is some(attempt) { goal_lines(lifter, attempt.outcome) } else { "" }
   "{headline}\n{unicode.format_table(rows, [:left, :left, :left])}{ending}"
