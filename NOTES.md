@@ -19,7 +19,8 @@ None.
    that has run out, or a front bar's 45°. If I end on the floor, my shin may also be held by the
    floor or by my knee's last bend, and by nothing else.
 9. If I enter a suggested change, I reach the goal. With a degree or millimeter less I don't, and no
-   single change that would get me there is left out.
+   single change that would get me there is left out. A change is a freer joint, a higher heel or another
+   bar position, and never another weight.
 10. Asking for a goal never changes my squat.
 11. I take just the seconds that my coach entered to go down.
 12. My tempo never changes my depth, my limit, my leverage or what's suggested to me.
@@ -31,10 +32,11 @@ None.
 
 - Two joints have usually run out at the bottom. Of those that have, the one named holds its bone most
   upright. In a tie it's the knee, then the hip. It needn't be the best one to work on.
+- A joint is only marked when it has really run out, and not for being close.
 - Depth is the thigh's angle, as in "parallel", and not the height of the hip. With knees that bend only
   a few degrees, the hip can end a few millimeters above where it started.
 - Balance may come back below a stretch that has none. The descent stops at the top of that stretch,
-  and a goal below it isn't reached.
+  and a goal below it isn't reached. The report says nothing of what's below.
 - The hip never sinks below the height of the ankle. A lifter who gets that low takes the steepest thigh
   that's still balanced, and the floor is named, and no joint. The knee stops at its last bend on the
   way down, so that the hip lands on the bottom frame.
