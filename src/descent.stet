@@ -8,7 +8,8 @@ import ./floor {
 import ./joints {
   Joint, has_run_out, is_parallel_unless_held, is_the_one_to_name, is_within_limits,
 }
-import ./lifter { Lifter, Name }
+import ./lifter { Lifter }
+import ./name { Name }
 
 // Someone with short shins and very free joints sits on the floor before any joint stops them.
 pub type Limit = joint(Joint) | floor

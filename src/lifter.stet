@@ -2,6 +2,7 @@
 import csv
 import format { Flat }
 import unicode
+import ./name { Name, padding }
 
 // The ranges are wide enough for any person, and catch a length in meters or millimeters.
 pub type Length = F64 where 5.0 <= it <= 200.0, "must be 5 to 200 cm"
@@ -11,35 +12,6 @@ pub type BarWeight = F64 where 0.0 <= it <= 1000.0, "must be 0 to 1000 kg"
 pub type Degrees = Decimal(2)
 pub type AnkleRange = Degrees where 0 <= it <= 90, "must be 0 to 90 degrees"
 pub type HingeRange = Degrees where 0 <= it <= 180, "must be 0 to 180 degrees"
-
-pub type Name = distinct Text where is_name(it)
-
-fn is_name(text: Str) -> Bool {
-  not unicode.trim(text).is_empty() and not text.chars.any(c => c.is_unsafe_to_print())
-}
-
-// Pasted text can have these, which don't show.
-fn is_direction_mark(c: Char) -> Bool {
-  c is '\u{61c}' | '\u{200e}' | '\u{200f}' | '\u{202a}'..='\u{202e}' | '\u{2066}'..='\u{2069}'
-}
-
-pub Name is Shown {
-  fn text(self) -> Text { Text(self) }
-}
-
-pub Name is FromText {
-  misfit = "must be one line, and not blank"
-
-  // The marks can hide spaces from the trimming of the cell.
-  fn read(text: Str) -> Name? {
-    var visible = ""
-    for c in text.chars {
-      if not is_direction_mark(c) { visible.push_char(c) }
-    }
-
-    Name.of(visible.trim_chars(padding))
-  }
-}
 
 pub type HeelHeight = Int where 0 <= it <= highest_heel_mm, "must be 0 to 50 mm"
 pub const highest_heel_mm = 50
@@ -122,9 +94,6 @@ pub data NoLifters {}
 pub NoLifters is Shown {
   fn text(self) -> LogLine { "there are no lifters: add a row for each below the header" }
 }
-
-// What `trim_cells` takes off.
-const padding = ascii_set(" \t")
 
 fn is_known(heading: Str) -> Bool { csv.column_names<Row>().has(heading.trim_chars(padding)) }
 

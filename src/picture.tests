@@ -1,7 +1,8 @@
 import unicode
 import ./descent { descend }
 import ./goal { lift }
-import ./lifter { Lifter, Name, Tempo }
+import ./lifter { Lifter, Tempo }
+import ./name { Name }
 import ./samples { average }
 
 test "any lifter who can stand is drawn with finite numbers" (
