@@ -1,8 +1,5 @@
-// What the coach enters about each lifter, and how it's read from a CSV file.
-import csv
-import format { Flat }
-import unicode
-import ./name { Name, padding }
+// What the coach enters about each lifter, and the wedge that they may stand on.
+import ./name { Name }
 
 // The ranges are wide enough for any person, and catch a length in meters or millimeters.
 pub type Length = F64 where 5.0 <= it <= 200.0, "must be 5 to 200 cm"
@@ -74,62 +71,3 @@ pub const default_tempo = 2
 
 // The tempo is kept out of Lifter, so that nothing which solves or measures a pose can read it.
 pub data Entry { lifter: Lifter, down_s: Tempo = default_tempo }
-
-// A blank cell doesn't take a field's default, so the setup is read beside the rest.
-data Row { lifter: Flat<Lifter>, heel_mm: HeelHeight?, bar_position: BarPosition?, down_s: Tempo? }
-
-Row is csv.Csv
-Lifter is csv.Csv { skip heel_mm, bar_position }
-
-fn Row.with_setup(self) -> Entry {
-  lifter = Lifter { ..@lifter.value, bar_position: @bar_position else :high }
-  Entry {
-    lifter: lifter.with_footing(@heel_mm else 0, lifter.ankle_deg),
-    down_s: @down_s else default_tempo,
-  }
-}
-
-pub data NoLifters {}
-
-pub NoLifters is Shown {
-  fn text(self) -> LogLine { "there are no lifters: add a row for each below the header" }
-}
-
-fn is_known(heading: Str) -> Bool { csv.column_names<Row>().has(heading.trim_chars(padding)) }
-
-// Returns the headings as they're written, and the line that they're on.
-fn header_of(text: Str) -> (List<Text>, Size) {
-  var reader = csv.reader(text, ',')
-  if reader.next() { (reader.row, reader.line) } else { ([], 1) }
-}
-
-pub fn read_lifters(text: Str) -> List<Entry> {
-  claim if succeeds { result.size > 0 }
-
-  // Unknown columns may repeat, and the library can only allow that for all columns or for none.
-  (headings, line) = header_of(text)
-  known = headings.filter(heading => is_known(heading))
-  if Set.of(known).size < known.size { fail csv.ParseError { line, kind: :duplicate_column } }
-
-  layout = csv.Options {
-    header_rules: csv.HeaderRules { duplicate_names: :first },
-    max_row_bytes: text.size,  // A row may be of any length.
-  }
-
-  records = csv.RecordOptions {
-    allow_missing: ["heel_mm", "bar_position", "down_s"],
-    trim_cells: true,
-  }
-
-  rows = csv.decode_with<Row>(text, layout, records: records)
-  if rows.is_empty() { fail NoLifters {} }
-  rows.map(row => row.with_setup())
-}
-
-// Returns the headings of the columns that aren't read, once each and in order, apart from blanks.
-pub fn unknown_columns(text: Str) -> List<Text> {
-  (headings, _) = header_of(text)
-  unknown =
-    headings.filter(heading => not is_known(heading) and not unicode.trim(heading).is_empty())
-  Set.of(unknown.map(heading => "{heading.trim_chars(padding)}")).keys()
-}

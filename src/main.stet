@@ -4,9 +4,9 @@ import parallel
 import system
 import ./descent { descend }
 import ./goal { Goal, Lift, lift }
-import ./lifter { read_lifters, unknown_columns }
 import ./picture { picture }
 import ./report { summary }
+import ./team { read_team }
 
 // Animates a barbell squat for each lifter in a CSV file, and names the joint that limits its
 // depth.
@@ -67,14 +67,12 @@ fn main() -> u8 {
     return Failure.bad_command.report("the animation would overwrite the lifters")
   }
 
-  (entries, ignored) = (read_lifters(text), unknown_columns(text)) catch e {
-    return Failure.bad_lifter.report("{e}")
-  }
+  team = read_team(text) catch e { return Failure.bad_lifter.report("{e}") }
 
   // This comes before anyone is refused for their balance, which an ignored column may explain.
-  name_ignored(ignored, output) catch e { return Failure.lost_output.report("{e}") }
+  name_ignored(team.ignored_columns, output) catch e { return Failure.lost_output.report("{e}") }
 
-  squats = entries.map(entry => (descend(entry.lifter), entry.down_s)) catch e {
+  squats = team.entries.map(entry => (descend(entry.lifter), entry.down_s)) catch e {
     return Failure.bad_lifter.report("{e}")
   }
 

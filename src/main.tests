@@ -1,8 +1,8 @@
 // These tests run the real main on a simulated machine.
 import unicode
 import server/scenarios { CommandResult, check_all_or_nothing, read_file, run_command }
+import ./samples { header }
 
-const header = "name,shin_cm,thigh_cm,torso_cm,foot_cm,body_kg,bar_kg,ankle_deg,knee_deg,hip_deg"
 const ana = "Ana,42,38,54,25,70,80,36,145,135"
 const ben = "Ben,40,48,46,25,70,80,36,145,135"
 

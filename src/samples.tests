@@ -2,6 +2,10 @@
 import ./body { Pose }
 import ./lifter { BarPosition, Degrees, HeelHeight, Lifter }
 
+// The columns that every file needs.
+pub const header =
+  "name,shin_cm,thigh_cm,torso_cm,foot_cm,body_kg,bar_kg,ankle_deg,knee_deg,hip_deg"
+
 pub const average = Lifter {
   name: "Avery",
   shin_cm: 40.0,
