@@ -9,8 +9,9 @@ import ./body { Point, bar_place, in_degrees, skeleton }
 import ./descent { Squat }
 import ./joints { Joint }
 import ./lifter { Lifter }
+import ./motion { Motion }
 import ./svg { animate, number, pair, rotating }
-import ./timeline { Frame, Timeline }
+import ./timeline { Frame }
 
 const empty_bar_kg = 20.0
 
@@ -36,21 +37,22 @@ fn tipped(lifter: Lifter, origin: Point, content: Html) -> Html {
 }
 
 // Chains what `draw` gives for the bone above each joint, with `top` at the shoulder.
-fn jointed(squat: Squat, timeline: Timeline, top: Html, draw: fn(Joint) -> Html) -> Html {
+fn jointed(motion: Motion, top: Html, draw: fn(Joint) -> Html) -> Html {
+  lifter = motion.squat.lifter
   var chain = top
   for joint in reverse Joint.all {
-    length = number(bone_length(squat.lifter, joint))
+    length = number(bone_length(lifter, joint))
 
     // Angles run counterclockwise. The knee folds that way, and the ankle and the hip the other.
     direction = if joint is :knee { 1.0 } else { -1.0 }
     chain = rotating(
-      timeline,
+      motion.timeline,
       "{draw(joint)}\n<g transform='translate(0 {length})'>{chain}</g>",
-      frame => direction * in_degrees(joint.bend(squat.lifter, timeline.pose_at(squat, frame))),
+      frame => direction * in_degrees(joint.bend(lifter, motion.pose(frame))),
     )
   }
 
-  tipped(squat.lifter, skeleton(squat.lifter, squat.standing()).ankle, chain)
+  tipped(lifter, skeleton(lifter, motion.squat.standing()).ankle, chain)
 }
 
 // A shape that tapers from a circle around the joint to a circle at the bone's far end.
@@ -70,8 +72,8 @@ fn flesh(lifter: Lifter, joint: Joint) -> Html {
     """
 }
 
-fn ring_opacity(squat: Squat, timeline: Timeline, joint: Joint, frame: Frame) -> F64 {
-  if joint.bend(squat.lifter, timeline.pose_at(squat, frame)) == joint.range(squat.lifter) {
+fn ring_opacity(motion: Motion, joint: Joint, frame: Frame) -> F64 {
+  if joint.bend(motion.squat.lifter, motion.pose(frame)) == joint.range(motion.squat.lifter) {
     1.0
   } else {
     0.0
@@ -79,13 +81,14 @@ fn ring_opacity(squat: Squat, timeline: Timeline, joint: Joint, frame: Frame) ->
 }
 
 // A joint has a ring while it's at its limit, which is bold if it's the one that limits the depth.
-fn bone(squat: Squat, timeline: Timeline, joint: Joint) -> Html {
-  weight: Literal = if squat.limit == :joint(joint) { "bold" } else { "faint" }
-  still = ring_opacity(squat, timeline, joint, timeline.bottom_frame())
-  blink = animate(timeline, "opacity", frame => ring_opacity(squat, timeline, joint, frame))
+fn bone(motion: Motion, joint: Joint) -> Html {
+  lifter = motion.squat.lifter
+  weight: Literal = if motion.squat.limit == :joint(joint) { "bold" } else { "faint" }
+  still = ring_opacity(motion, joint, motion.timeline.bottom_frame())
+  blink = animate(motion.timeline, "opacity", frame => ring_opacity(motion, joint, frame))
   """
-    <line class='bone' y2='{number(bone_length(squat.lifter, joint))}'/>
-    <g transform='scale({number(girth(squat.lifter))})'><circle class='joint' r='2.2'/>
+    <line class='bone' y2='{number(bone_length(lifter, joint))}'/>
+    <g transform='scale({number(girth(lifter))})'><circle class='joint' r='2.2'/>
     <circle class='ring {weight}' r='4.6' opacity='{still}'>
     {blink}</circle></g>
     """
@@ -130,11 +133,11 @@ fn foot_on_wedge(squat: Squat) -> Html {
   "<polygon class='wedge' points='{corners.join(" ")}'/>{foot}"
 }
 
-pub fn figure(squat: Squat, timeline: Timeline) -> Html {
-  lifter = squat.lifter
+pub fn figure(motion: Motion) -> Html {
+  lifter = motion.squat.lifter
   """
-    {foot_on_wedge(squat)}
-    {jointed(squat, timeline, head_and_arm(lifter), joint => flesh(lifter, joint))}
-    {jointed(squat, timeline, barbell(lifter), joint => bone(squat, timeline, joint))}
+    {foot_on_wedge(motion.squat)}
+    {jointed(motion, head_and_arm(lifter), joint => flesh(lifter, joint))}
+    {jointed(motion, barbell(lifter), joint => bone(motion, joint))}
     """
 }

@@ -3,6 +3,7 @@ import markup
 import ./body { Lever, hip_lever, knee_lever }
 import ./descent { Squat }
 import ./joints { Joint }
+import ./motion { Motion }
 import ./peaks { peaks_of }
 import ./report { bend_text, lever_text }
 import ./svg { animate, number }
@@ -37,11 +38,12 @@ fn gauge(
 
 // It shows how much of the joint's range is used, so it's full at the limit even if that's 0. On a
 // wedge the ankle's bend can be negative, which uses none.
-fn bend_gauge(timeline: Timeline, row: Int, squat: Squat, joint: Joint) -> Html {
+fn bend_gauge(motion: Motion, row: Int, joint: Joint) -> Html {
+  squat = motion.squat
   range = joint.range(squat.lifter)
   style: Literal = if squat.limit == :joint(joint) { "limiting" } else { "bend" }
-  gauge(timeline, row, style, "{joint.name} bend", bend_text(squat, joint), frame => {
-    bend = joint.bend(squat.lifter, timeline.pose_at(squat, frame))
+  gauge(motion.timeline, row, style, "{joint.name} bend", bend_text(squat, joint), frame => {
+    bend = joint.bend(squat.lifter, motion.pose(frame))
     if bend == range { 1.0 } else if bend < 0 { 0.0 } else { F64(bend) / F64(range) }
   })
 }
@@ -60,18 +62,18 @@ fn lever_gauge(
 }
 
 // `full_nm` is the torque that fills a leverage gauge, which has to be the same for all lifters.
-pub fn gauges(squat: Squat, timeline: Timeline, full_nm: F64) -> Html {
+pub fn gauges(motion: Motion, full_nm: F64) -> Html {
   require full_nm > 0.0  // The weight is ahead of the ankle, so even standing takes some torque.
 
-  lifter = squat.lifter
+  lifter = motion.squat.lifter
   var rows = List<Html>()
-  for row, joint in Joint.all { rows.push(bend_gauge(timeline, row, squat, joint)) }
-  rows.push(lever_gauge(timeline, 3, "hip", full_nm, frame => {
-    hip_lever(lifter, timeline.pose_at(squat, frame))
+  for row, joint in Joint.all { rows.push(bend_gauge(motion, row, joint)) }
+  rows.push(lever_gauge(motion.timeline, 3, "hip", full_nm, frame => {
+    hip_lever(lifter, motion.pose(frame))
   }))
 
-  rows.push(lever_gauge(timeline, 4, "knee", full_nm, frame => {
-    knee_lever(lifter, timeline.pose_at(squat, frame))
+  rows.push(lever_gauge(motion.timeline, 4, "knee", full_nm, frame => {
+    knee_lever(lifter, motion.pose(frame))
   }))
 
   "<g class='gauge'><text class='reading note' x='78' y='-17'>at the bottom</text></g>\n{rows}"

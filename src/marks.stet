@@ -2,31 +2,28 @@
 import markup
 import vectors { vec2 }
 import ./body { Angle, Lever, Pose, center_of_weight, hip_lever, knee_lever, skeleton }
-import ./descent { Squat }
 import ./figure { girth }
+import ./motion { Motion }
 import ./svg { animate, moving, number, pair }
 import ./timeline { Frame, Timeline }
 
 // The line above the middle of the foot, and the center of weight that rides down it.
-pub fn plumb_line(squat: Squat, timeline: Timeline) -> Html {
-  lifter = squat.lifter
+pub fn plumb_line(motion: Motion) -> Html {
+  lifter = motion.squat.lifter
   symbol: Html = """
     <g transform='scale({number(girth(lifter))})'><circle class='weight' r='2.8'/>
     <path class='ink' d='M-2.8 0H2.8A2.8 2.8 0 0 1 0 2.8V-2.8A2.8 2.8 0 0 0 -2.8 0Z'/></g>
     """
   """
-    <line class='plumb' y2='{number(skeleton(lifter, squat.standing()).bar.y)}'/>
-    {moving(timeline, symbol, frame => center_of_weight(lifter, timeline.pose_at(squat, frame)))}
+    <line class='plumb' y2='{number(skeleton(lifter, motion.squat.standing()).bar.y)}'/>
+    {moving(motion.timeline, symbol, frame => center_of_weight(lifter, motion.pose(frame)))}
     """
 }
 
 // The bar's whole path is drawn faintly, and is inked in as the bar goes down it.
-pub fn bar_trail(squat: Squat, timeline: Timeline) -> Html {
-  bottom_frame = timeline.bottom_frame()
-  path = List.filled_by(
-    bottom_frame + 1,
-    frame => skeleton(squat.lifter, timeline.pose_at(squat, frame)).bar,
-  )
+pub fn bar_trail(motion: Motion) -> Html {
+  bottom_frame = motion.timeline.bottom_frame()
+  path = List.filled_by(bottom_frame + 1, frame => motion.bones(frame).bar)
   var traveled: List<F64> = [0.0]
   for frame in 1..path.size {
     traveled.push(traveled[frame - 1] + (path[frame] - path[frame - 1]).length())
@@ -34,8 +31,11 @@ pub fn bar_trail(squat: Squat, timeline: Timeline) -> Html {
 
   // One dash is as long as the path, and is pulled back by the distance that's left to go.
   total = traveled[bottom_frame]
-  growth =
-    animate(timeline, "stroke-dashoffset", frame => total - traveled[min(frame, bottom_frame)])
+  growth = animate(
+    motion.timeline,
+    "stroke-dashoffset",
+    frame => total - traveled[min(frame, bottom_frame)],
+  )
   points = path.map(point => pair(point)).join(" ")
   """
     <polyline class='trail ahead' points='{points}'/>
@@ -46,14 +46,11 @@ pub fn bar_trail(squat: Squat, timeline: Timeline) -> Html {
 
 // A dashed line from the knee, at the goal's thigh angle. It runs on past the hip, as far as the
 // floor and the stage's edge allow. That edge is `half_width` behind the middle of the foot.
-pub fn goal_line(squat: Squat, timeline: Timeline, thigh: Angle, half_width: F64) -> Html {
-  lifter = squat.lifter
+pub fn goal_line(motion: Motion, thigh: Angle, half_width: F64) -> Html {
+  lifter = motion.squat.lifter
   at_goal = skeleton(lifter, Pose { shin: 0, thigh, back: 0 })
   span = at_goal.hip - at_goal.knee
-  knees = List.filled_by(
-    timeline.last_frame() + 1,
-    frame => skeleton(lifter, timeline.pose_at(squat, frame)).knee,
-  )
+  knees = List.filled_by(motion.timeline.last_frame() + 1, frame => motion.bones(frame).knee)
 
   var spans = 1.4
   for knee in knees {
@@ -66,7 +63,7 @@ pub fn goal_line(squat: Squat, timeline: Timeline, thigh: Angle, half_width: F64
     <line class='goal' x2='{number(end.x)}' y2='{number(end.y)}' stroke-width='{number(0.9 * unit)}'
       stroke-dasharray='{number(2.5 * unit)}'/>
     """
-  moving(timeline, line, frame => knees[frame])
+  moving(motion.timeline, line, frame => knees[frame])
 }
 
 // A level line from the joint to the line of the weight that it carries, which is an arrow.
@@ -85,10 +82,10 @@ fn lever_mark(timeline: Timeline, name: Literal, unit: F64, lever_at: fn(Frame) 
   "<g class='lever {name}'>{moving(timeline, "{line}{arrow}", frame => levers[frame].joint)}</g>"
 }
 
-pub fn lever_marks(squat: Squat, timeline: Timeline) -> Html {
-  lifter = squat.lifter
+pub fn lever_marks(motion: Motion) -> Html {
+  lifter = motion.squat.lifter
   """
-    {lever_mark(timeline, "hip", girth(lifter), frame => hip_lever(lifter, timeline.pose_at(squat, frame)))}
-    {lever_mark(timeline, "knee", girth(lifter), frame => knee_lever(lifter, timeline.pose_at(squat, frame)))}
+    {lever_mark(motion.timeline, "hip", girth(lifter), frame => hip_lever(lifter, motion.pose(frame)))}
+    {lever_mark(motion.timeline, "knee", girth(lifter), frame => knee_lever(lifter, motion.pose(frame)))}
     """
 }

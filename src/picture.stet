@@ -6,6 +6,7 @@ import ./figure { figure, reach }
 import ./gauges { gauges, peak_torque_nm }
 import ./goal { Goal, Lift, thigh_at }
 import ./marks { bar_trail, goal_line, lever_marks, plumb_line }
+import ./motion { Motion }
 import ./names { shortened, size_to_fit }
 import ./report {
   depth_text, from_parallel, lean_text, levers_text, miss_text, limit_text, remedy_text, setup_text,
@@ -116,9 +117,9 @@ fn panel(
   scale: F64,
   full_nm: F64,
 ) -> Html {
-  squat = lift.squat
+  motion = Motion { squat: lift.squat, timeline }
   dashed: Html = if lift.attempt is some(attempt) {
-    goal_line(squat, timeline, thigh_at(attempt.goal), stage_width / 2.0 / scale)
+    goal_line(motion, thigh_at(attempt.goal), stage_width / 2.0 / scale)
   } else {
     ""
   }
@@ -130,15 +131,15 @@ fn panel(
     <rect class='card' x='{6 - half}' y='6' width='{panel_width - 12}' height='{panel_height - 12}' rx='12'/>
     {heading(lift)}
     <g class='stage' transform='translate(0 {floor_y}) scale({scale.round_to(4)} {-scale.round_to(4)})'>
-    {figure(squat, timeline)}
-    {plumb_line(squat, timeline)}
-    {bar_trail(squat, timeline)}
+    {figure(motion)}
+    {plumb_line(motion)}
+    {bar_trail(motion)}
     {dashed}
-    {lever_marks(squat, timeline)}
+    {lever_marks(motion)}
     </g>
     <path class='floor' d='M{20 - half} {floor_y + 1}H{half - 20}'/>
-    {verdict(squat)}
-    <g transform='translate(0 {floor_y + 100})'>{gauges(squat, timeline, full_nm)}</g>
+    {verdict(lift.squat)}
+    <g transform='translate(0 {floor_y + 100})'>{gauges(motion, full_nm)}</g>
     <g class='outcome'>{outcome_rows(lift)}</g>
     </g>
 
