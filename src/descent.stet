@@ -81,7 +81,7 @@ fn limiting_joint(lifter: Lifter, bottom: Pose) -> Joint {
   claim is_the_one_to_name(lifter, bottom, result)
 
   // Under a front bar the hip can have the least room, and yet not have used it.
-  run_out = [Joint.knee, :hip, :ankle].filter(one => one.bend(lifter, bottom) == one.range(lifter))
+  run_out = [Joint.knee, :hip, :ankle].filter(one => one.is_at_limit(lifter, bottom))
   run_out.min_by(one => one.room(lifter, bottom.thigh)) else panic("a joint has run out")
 }
 

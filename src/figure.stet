@@ -73,11 +73,7 @@ fn flesh(lifter: Lifter, joint: Joint) -> Html {
 }
 
 fn ring_opacity(motion: Motion, joint: Joint, frame: Frame) -> F64 {
-  if joint.bend(motion.squat.lifter, motion.pose(frame)) == joint.range(motion.squat.lifter) {
-    1.0
-  } else {
-    0.0
-  }
+  if joint.is_at_limit(motion.squat.lifter, motion.pose(frame)) { 1.0 } else { 0.0 }
 }
 
 // A joint has a ring while it's at its limit, which is bold if it's the one that limits the depth.

@@ -1,8 +1,9 @@
 // The bars below a figure, which fill as it moves. They're in pixels, centered on x = 0.
 import markup
-import ./body { Lever, hip_lever, knee_lever }
+import ./body { Lever, Pose, hip_lever, knee_lever }
 import ./descent { Squat }
 import ./joints { Joint }
+import ./lifter { Lifter }
 import ./motion { Motion }
 import ./peaks { peaks_of }
 import ./report { bend_text, lever_text }
@@ -36,15 +37,20 @@ fn gauge(
     """
 }
 
-// It shows how much of the joint's range is used, so it's full at the limit even if that's 0. On a
-// wedge the ankle's bend can be negative, which uses none.
+// Returns how much of the joint's range is used, which is all of it at the limit even if that's 0.
+// On a wedge the ankle's bend can be negative, which uses none.
+fn share_used(joint: Joint, lifter: Lifter, pose: Pose) -> F64 {
+  if joint.is_at_limit(lifter, pose) { return 1.0 }
+
+  bend = joint.bend(lifter, pose)
+  if bend < 0 { 0.0 } else { F64(bend) / F64(joint.range(lifter)) }
+}
+
 fn bend_gauge(motion: Motion, row: Int, joint: Joint) -> Html {
   squat = motion.squat
-  range = joint.range(squat.lifter)
   style: Literal = if squat.limit == :joint(joint) { "limiting" } else { "bend" }
   gauge(motion.timeline, row, style, "{joint.name} bend", bend_text(squat, joint), frame => {
-    bend = joint.bend(squat.lifter, motion.pose(frame))
-    if bend == range { 1.0 } else if bend < 0 { 0.0 } else { F64(bend) / F64(range) }
+    share_used(joint, squat.lifter, motion.pose(frame))
   })
 }
 

@@ -20,6 +20,11 @@ pub fn Joint.range(self, lifter: Lifter) -> Angle {
   }
 }
 
+// Returns whether the joint has run out, which takes the whole of its range.
+pub fn Joint.is_at_limit(self, lifter: Lifter, pose: Pose) -> Bool {
+  @bend(lifter, pose) == @range(lifter)
+}
+
 // Returns how far this joint lets its bone lean forward when the thigh is at this angle. The ankle
 // and the knee hold the shin, and the hip holds the back.
 pub fn Joint.room(self, lifter: Lifter, thigh: Angle) -> Angle {

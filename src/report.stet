@@ -53,11 +53,7 @@ pub fn lever_text(lever: Lever) -> Text {
 
 fn joint_remark(squat: Squat, joint: Joint) -> Str {
   if squat.limit == :joint(joint) { return "<- the limit" }
-  if joint.bend(squat.lifter, squat.bottom()) == joint.range(squat.lifter) {
-    "ran out too"
-  } else {
-    ""
-  }
+  if joint.is_at_limit(squat.lifter, squat.bottom()) { "ran out too" } else { "" }
 }
 
 fn peak_remark(peak_nm: F64) -> Text { "at the bottom; peak {whole(peak_nm)} N·m" }
