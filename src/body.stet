@@ -191,3 +191,13 @@ pub fn knee_lever(lifter: Lifter, pose: Pose) -> Lever {
   load = load_above_knee(lifter, bones)
   Lever { joint: bones.knee, load, arm_cm: bones.knee.x - load.center.x }
 }
+
+// The joints whose leverage is shown, in that order. Each is a class in style.html.
+pub type LeverJoint = hip | knee
+
+pub fn LeverJoint.lever(self, lifter: Lifter, pose: Pose) -> Lever {
+  match self {
+    :hip => hip_lever(lifter, pose)
+    :knee => knee_lever(lifter, pose)
+  }
+}

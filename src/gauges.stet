@@ -1,11 +1,11 @@
 // The bars below a figure, which fill as it moves. They're in pixels, centered on x = 0.
 import markup
-import ./body { Lever, Pose, hip_lever, knee_lever }
+import ./body { LeverJoint, Pose }
 import ./descent { Squat }
 import ./joints { Joint }
 import ./lifter { Lifter }
 import ./motion { Motion }
-import ./peaks { peaks_of }
+import ./peaks { peak_nm }
 import ./report { bend_text, lever_text }
 import ./svg { animate, number }
 import ./timeline { Frame, Timeline }
@@ -15,8 +15,7 @@ const full_width = 160.0
 
 // Returns the greatest torque at either joint, anywhere in the squat.
 pub fn peak_torque_nm(squat: Squat) -> F64 {
-  peaks = peaks_of(squat)
-  max(peaks.hip_nm.abs(), peaks.knee_nm.abs())
+  LeverJoint.all.map(joint => peak_nm(squat, joint).abs()).max() else panic("there are two joints")
 }
 
 fn gauge(
@@ -54,16 +53,10 @@ fn bend_gauge(motion: Motion, row: Int, joint: Joint) -> Html {
   })
 }
 
-fn lever_gauge(
-  timeline: Timeline,
-  row: Int,
-  name: Literal,
-  full_nm: F64,
-  lever_at: fn(Frame) -> Lever,
-) -> Html {
-  reading = lever_text(lever_at(timeline.bottom_frame()))
-  gauge(timeline, row, name, "{name} leverage", reading, frame => {
-    lever_at(frame).torque_nm().abs() / full_nm
+fn lever_gauge(motion: Motion, row: Int, joint: LeverJoint, full_nm: F64) -> Html {
+  reading = lever_text(motion.lever(joint, motion.timeline.bottom_frame()))
+  gauge(motion.timeline, row, joint.name, "{joint.name} leverage", reading, frame => {
+    motion.lever(joint, frame).torque_nm().abs() / full_nm
   })
 }
 
@@ -71,16 +64,9 @@ fn lever_gauge(
 pub fn gauges(motion: Motion, full_nm: F64) -> Html {
   require full_nm > 0.0  // The weight is ahead of the ankle, so even standing takes some torque.
 
-  lifter = motion.squat.lifter
   var rows = List<Html>()
-  for row, joint in Joint.all { rows.push(bend_gauge(motion, row, joint)) }
-  rows.push(lever_gauge(motion.timeline, 3, "hip", full_nm, frame => {
-    hip_lever(lifter, motion.pose(frame))
-  }))
-
-  rows.push(lever_gauge(motion.timeline, 4, "knee", full_nm, frame => {
-    knee_lever(lifter, motion.pose(frame))
-  }))
+  for joint in Joint.all { rows.push(bend_gauge(motion, rows.size, joint)) }
+  for joint in LeverJoint.all { rows.push(lever_gauge(motion, rows.size, joint, full_nm)) }
 
   "<g class='gauge'><text class='reading note' x='78' y='-17'>at the bottom</text></g>\n{rows}"
 }

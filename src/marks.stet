@@ -1,11 +1,10 @@
 // What a coach would draw over the figure. Like the figure, it's in centimeters with y up.
 import markup
 import vectors { vec2 }
-import ./body { Angle, Lever, Pose, center_of_weight, hip_lever, knee_lever, skeleton }
+import ./body { Angle, LeverJoint, Pose, center_of_weight, skeleton }
 import ./figure { girth }
 import ./motion { Motion }
 import ./svg { animate, moving, number, pair }
-import ./timeline { Frame, Timeline }
 
 // The line above the middle of the foot, and the center of weight that rides down it.
 pub fn plumb_line(motion: Motion) -> Html {
@@ -67,8 +66,9 @@ pub fn goal_line(motion: Motion, thigh: Angle, half_width: F64) -> Html {
 }
 
 // A level line from the joint to the line of the weight that it carries, which is an arrow.
-fn lever_mark(timeline: Timeline, name: Literal, unit: F64, lever_at: fn(Frame) -> Lever) -> Html {
-  levers = List.filled_by(timeline.last_frame() + 1, frame => lever_at(frame))
+fn lever_mark(motion: Motion, joint: LeverJoint) -> Html {
+  (timeline, unit) = (motion.timeline, girth(motion.squat.lifter))
+  levers = List.filled_by(timeline.last_frame() + 1, frame => motion.lever(joint, frame))
   spans = levers.map(lever => lever.load.center.x - lever.joint.x)
   arrow = moving(
     timeline,
@@ -76,16 +76,13 @@ fn lever_mark(timeline: Timeline, name: Literal, unit: F64, lever_at: fn(Frame) 
     frame => vec2(spans[frame], 0.0),
   )
   line: Html = """
-    <line class='{name}-arm' x2='{number(spans[timeline.bottom_frame()])}'>
+    <line class='{joint.name}-arm' x2='{number(spans[timeline.bottom_frame()])}'>
     {animate(timeline, "x2", frame => spans[frame])}</line>
     """
-  "<g class='lever {name}'>{moving(timeline, "{line}{arrow}", frame => levers[frame].joint)}</g>"
+  mark = moving(timeline, "{line}{arrow}", frame => levers[frame].joint)
+  "<g class='lever {joint.name}'>{mark}</g>\n"
 }
 
 pub fn lever_marks(motion: Motion) -> Html {
-  lifter = motion.squat.lifter
-  """
-    {lever_mark(motion.timeline, "hip", girth(lifter), frame => hip_lever(lifter, motion.pose(frame)))}
-    {lever_mark(motion.timeline, "knee", girth(lifter), frame => knee_lever(lifter, motion.pose(frame)))}
-    """
+  Html.join(LeverJoint.all.map(joint => lever_mark(motion, joint)))
 }

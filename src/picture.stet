@@ -135,8 +135,7 @@ fn panel(
     {plumb_line(motion)}
     {bar_trail(motion)}
     {dashed}
-    {lever_marks(motion)}
-    </g>
+    {lever_marks(motion)}</g>
     <path class='floor' d='M{20 - half} {floor_y + 1}H{half - 20}'/>
     {verdict(lift.squat)}
     <g transform='translate(0 {floor_y + 100})'>{gauges(motion, full_nm)}</g>

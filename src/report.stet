@@ -1,11 +1,11 @@
 // Puts a squat into words, for the terminal and for the picture.
 import unicode
-import ./body { Angle, Lever, Pose, degree, hip_lever, in_degrees, knee_lever }
+import ./body { Angle, Lever, LeverJoint, Pose, degree, in_degrees }
 import ./descent { Squat }
 import ./goal { Lift, Outcome }
 import ./joints { Joint }
 import ./lifter { Lifter, default_tempo }
-import ./peaks { peaks_of }
+import ./peaks { peak_nm }
 import ./remedies { Change, Remedy }
 
 fn whole(number: F64) -> Int {
@@ -56,10 +56,12 @@ fn joint_remark(squat: Squat, joint: Joint) -> Str {
   if joint.is_at_limit(squat.lifter, squat.bottom()) { "ran out too" } else { "" }
 }
 
-fn peak_remark(peak_nm: F64) -> Text { "at the bottom; peak {whole(peak_nm)} N·m" }
+fn peak_remark(squat: Squat, joint: LeverJoint) -> Text {
+  "at the bottom; peak {whole(peak_nm(squat, joint))} N·m"
+}
 
 pub fn levers_text(lifter: Lifter, pose: Pose) -> Text {
-  "hip {lever_text(hip_lever(lifter, pose))}; knee {lever_text(knee_lever(lifter, pose))}"
+  LeverJoint.all.map(joint => "{joint.name} {lever_text(joint.lever(lifter, pose))}").join("; ")
 }
 
 // The shortfall is rounded up, so that nobody misses by 0°.
@@ -105,9 +107,11 @@ pub fn summary(lift: Lift) -> Text {
     rows.push(["  {joint.name}", bend_text(squat, joint), joint_remark(squat, joint)])
   }
 
-  peaks = peaks_of(squat)
-  rows.push(["  hip leverage", lever_text(hip_lever(lifter, bottom)), peak_remark(peaks.hip_nm)])
-  rows.push(["  knee leverage", lever_text(knee_lever(lifter, bottom)), peak_remark(peaks.knee_nm)])
+  for joint in LeverJoint.all {
+    leverage = lever_text(joint.lever(lifter, bottom))
+    rows.push(["  {joint.name} leverage", leverage, peak_remark(squat, joint)])
+  }
+
   who = if setup_text(lift) is some(setup) { "{lifter.name} ({setup})" } else { "{lifter.name}" }
   headline = "{who} is {limit_text(squat)}: stops {depth_text(squat)}, {lean_text(bottom)}"
   ending = if lift.attempt is some(attempt) { goal_lines(lifter, attempt.outcome) } else { "" }

@@ -1,3 +1,4 @@
+import ./body { hip_lever }
 import ./descent { descend }
 import ./goal { Goal, lift }
 import ./lifter { BarPosition, Degrees, Lifter, Tempo }
