@@ -9,7 +9,8 @@ import ./marks { bar_trail, goal_line, lever_marks, plumb_line }
 import ./motion { Motion }
 import ./names { shortened, size_to_fit }
 import ./report {
-  depth_text, from_parallel, lean_text, levers_text, miss_text, limit_text, remedy_text, setup_text,
+  depth_text, from_parallel, lean_text, levers_text, miss_text, limit_text, suggestion_text,
+  setup_text,
 }
 import ./svg { number }
 import ./timeline { Timeline, timelines_for }
@@ -86,8 +87,8 @@ fn outcome_lines(lift: Lift) -> List<Text> {
   lifter = lift.squat.lifter
   match attempt.outcome {
     :reached(pose) => ["at the goal: {lean_text(pose)}", levers_text(lifter, pose)]
-    :missed(shortfall, changes) =>
-      [miss_text(shortfall, changes)] + changes.map(remedy => remedy_text(lifter, remedy))
+    :missed(shortfall, suggestions) => [miss_text(shortfall, suggestions)]
+      + suggestions.map(suggestion => suggestion_text(lifter, suggestion))
   }
 }
 

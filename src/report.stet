@@ -6,7 +6,7 @@ import ./goal { Lift, Outcome }
 import ./joints { Joint }
 import ./lifter { Lifter, default_tempo }
 import ./peaks { peak_nm }
-import ./remedies { Change, Remedy }
+import ./suggestions { Change, Suggestion }
 
 fn whole(number: F64) -> Int {
   number.round().to_int() else panic("a lifter's ranges are finite")
@@ -65,8 +65,8 @@ pub fn levers_text(lifter: Lifter, pose: Pose) -> Text {
 }
 
 // The shortfall is rounded up, so that nobody misses by 0°.
-pub fn miss_text(shortfall: Angle, changes: [Remedy]) -> Text {
-  hope = if changes.is_empty() {
+pub fn miss_text(shortfall: Angle, suggestions: [Suggestion]) -> Text {
+  hope = if suggestions.is_empty() {
     "no one change would reach it"
   } else {
     "any one of these would reach it:"
@@ -85,16 +85,16 @@ fn change_text(lifter: Lifter, change: Change) -> Text {
   }
 }
 
-pub fn remedy_text(lifter: Lifter, remedy: Remedy) -> Text {
-  "{change_text(lifter, remedy.change)}: {lean_text(remedy.at_goal)}"
+pub fn suggestion_text(lifter: Lifter, suggestion: Suggestion) -> Text {
+  "{change_text(lifter, suggestion.change)}: {lean_text(suggestion.at_goal)}"
 }
 
 fn goal_lines(lifter: Lifter, outcome: Outcome) -> Text {
   match outcome {
     :reached(pose) => "  at the goal: {lean_text(pose)}; {levers_text(lifter, pose)}\n"
-    :missed(shortfall, changes) => {
-      list = changes.map(remedy => "    {remedy_text(lifter, remedy)}\n").join("")
-      "  {miss_text(shortfall, changes)}\n{list}"
+    :missed(shortfall, suggestions) => {
+      list = suggestions.map(suggestion => "    {suggestion_text(lifter, suggestion)}\n").join("")
+      "  {miss_text(shortfall, suggestions)}\n{list}"
     }
   }
 }

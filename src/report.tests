@@ -2,7 +2,7 @@ import ./body { hip_lever }
 import ./descent { descend }
 import ./goal { Goal, lift }
 import ./lifter { BarPosition, Degrees, Lifter, Tempo }
-import ./remedies { Dial }
+import ./suggestions { Dial }
 import ./samples { Person, average, model_torques }
 
 // With no bend at the ankle, the thigh gets exactly as far as the knee bends.

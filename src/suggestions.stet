@@ -15,7 +15,7 @@ const most_steps = 180  // No range is wider.
 pub type Steps = Int where 1 <= it <= most_steps
 
 // A change that reaches the goal, and the pose that the lifter has there once it's entered.
-pub data Remedy { change: Change, at_goal: Pose }
+pub data Suggestion { change: Change, at_goal: Pose }
 
 // Returns the lifter with the change entered, or none if that would be refused.
 fn changed(lifter: Lifter, change: Change) -> Lifter? {
@@ -73,7 +73,7 @@ fn squat_of(lifter: Lifter) -> Squat? {
 
 // Tries every number of steps, and so doesn't rely on more being better: a higher heel can tip a
 // lifter over.
-fn least_change(lifter: Lifter, dial: Dial, target: Angle) -> Remedy? {
+fn least_change(lifter: Lifter, dial: Dial, target: Angle) -> Suggestion? {
   require 0 <= target <= 180 * degree
   claim if result is some(one) {
     one.change.dial == dial and would_reach(lifter, one.change, target)
@@ -104,7 +104,10 @@ fn least_change(lifter: Lifter, dial: Dial, target: Angle) -> Remedy? {
 
     squat = squat_of(other) else continue
     bottom = squat.bottom().thigh
-    if bottom >= target { return Remedy { change, at_goal: squat.at_depth(target) } }
+    if bottom >= target {
+      return Suggestion { change, at_goal: squat.at_depth(target) }
+    }
+
     if bottom >= 0 { depths.push(bottom + 1) }
   }
 
@@ -112,7 +115,7 @@ fn least_change(lifter: Lifter, dial: Dial, target: Angle) -> Remedy? {
 }
 
 // `target` is the thigh's angle to get down to.
-pub fn remedies(lifter: Lifter, target: Angle) -> List<Remedy> {
+pub fn suggestions_for(lifter: Lifter, target: Angle) -> List<Suggestion> {
   require 0 <= target <= 180 * degree
   claim is_all_that_helps(lifter, result, target)
   claim every one in result { has_true_pose(lifter, one, target) }
@@ -124,7 +127,7 @@ pub fn remedies(lifter: Lifter, target: Angle) -> List<Remedy> {
 
 // Each change that's listed gets there, and wouldn't with fewer steps. Any change that gets there
 // is listed, or else a smaller one of its kind is.
-pub spec fn is_all_that_helps(lifter: Lifter, listed: [Remedy], target: Angle) -> Bool {
+pub spec fn is_all_that_helps(lifter: Lifter, listed: [Suggestion], target: Angle) -> Bool {
   (every one in listed { would_reach(lifter, one.change, target) })
     and (every one in listed {
       every fewer: Steps {
@@ -142,11 +145,11 @@ pub spec fn is_all_that_helps(lifter: Lifter, listed: [Remedy], target: Angle) -
     }
 }
 
-// Whoever enters the change passes through the remedy's pose, at just the target's depth.
-pub spec fn has_true_pose(lifter: Lifter, remedy: Remedy, target: Angle) -> Bool {
-  remedy.at_goal.thigh == target and every other: Lifter {
-    if is_entered(lifter, remedy.change, other) {
-      squat_of(other) is some(squat) and squat.poses.has(remedy.at_goal)
+// Whoever enters the change passes through the suggestion's pose, at just the target's depth.
+pub spec fn has_true_pose(lifter: Lifter, suggestion: Suggestion, target: Angle) -> Bool {
+  suggestion.at_goal.thigh == target and every other: Lifter {
+    if is_entered(lifter, suggestion.change, other) {
+      squat_of(other) is some(squat) and squat.poses.has(suggestion.at_goal)
     }
   }
 }

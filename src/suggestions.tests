@@ -9,7 +9,7 @@ fn gets_there(lifter: Lifter, change: Change, target: Angle) -> Bool {
 }
 
 // Runs the whole descent for every change in turn.
-fn model_remedies(lifter: Lifter, target: Angle) -> List<Change> {
+fn model_changes(lifter: Lifter, target: Angle) -> List<Change> {
   var found = List<Change>()
   for dial in Dial.all {
     for steps in 1..=180 {
@@ -25,7 +25,7 @@ fn model_remedies(lifter: Lifter, target: Angle) -> List<Change> {
 
 test "each change gets a person there, and a step less doesn't" (person: Person, depth: Target) {
   (lifter, target) = (person.lifter(), depth * degree)
-  for Remedy { change, .. } in remedies(lifter, target) {
+  for Suggestion { change, .. } in suggestions_for(lifter, target) {
     expect gets_there(lifter, change, target)
     if change.steps > 1 {
       expect not gets_there(lifter, Change { ..change, steps: change.steps - 1 }, target)
@@ -47,7 +47,7 @@ const narrow_gap = Lifter {
 test "a freer knee doesn't get anyone across a narrow stretch with no balance" {
   expect 92 * degree < descend(narrow_gap).bottom().thigh < 9230
   expect every thigh in 0..=100 { pose_above_floor(narrow_gap, thigh * degree) is not none }
-  expect remedies(narrow_gap, 100 * degree).all(one => one.change.dial is not :knee)
+  expect suggestions_for(narrow_gap, 100 * degree).all(one => one.change.dial is not :knee)
 }
 
 test "the shortcuts lose no change that a full search finds" {
@@ -60,8 +60,8 @@ test "the shortcuts lose no change that a full search finds" {
     (Lifter { ..average, shin_cm: 30.0, ankle_deg: 55, knee_deg: 175, hip_deg: 150 }, 125),
     (Lifter { ..average, torso_cm: 62.0, bar_kg: 300.0, ankle_deg: 10, bar_position: :front }, 100),
   )
-  expect remedies(lifter, depth * degree).map(one => one.change)
-    == model_remedies(lifter, depth * degree)
+  expect suggestions_for(lifter, depth * degree).map(one => one.change)
+    == model_changes(lifter, depth * degree)
 }
 
 test "a change that would be refused isn't made" {
