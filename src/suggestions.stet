@@ -26,19 +26,20 @@ fn changed(lifter: Lifter, change: Change) -> Lifter? {
 
   more = Degrees.units(change.steps * degree)
   match change.dial {
-    :ankle => with_footing(lifter, lifter.heel_mm, try AnkleRange.of(lifter.ankle_deg + more))
+    :ankle => {
+      ankle_deg = try AnkleRange.of(lifter.ankle_deg + more)
+      lifter.with_footing(lifter.heel_mm, ankle_deg) catch _ { return none }
+    }
     :knee => Lifter { ..lifter, knee_deg: try HingeRange.of(lifter.knee_deg + more) }
     :hip => Lifter { ..lifter, hip_deg: try HingeRange.of(lifter.hip_deg + more) }
-    :heel =>
-      with_footing(lifter, try HeelHeight.of(lifter.heel_mm + change.steps), lifter.ankle_deg)
+    :heel => {
+      heel_mm = try HeelHeight.of(lifter.heel_mm + change.steps)
+      lifter.with_footing(heel_mm, lifter.ankle_deg) catch _ { return none }
+    }
     :high_bar => with_bar(lifter, :high, change.steps)
     :low_bar => with_bar(lifter, :low, change.steps)
     :front_bar => with_bar(lifter, :front, change.steps)
   }
-}
-
-fn with_footing(lifter: Lifter, heel_mm: HeelHeight, ankle_deg: AnkleRange) -> Lifter? {
-  lifter.with_footing(heel_mm, ankle_deg) catch _ { return none }
 }
 
 fn with_bar(lifter: Lifter, bar_position: BarPosition, steps: Steps) -> Lifter? {
@@ -49,7 +50,9 @@ fn with_bar(lifter: Lifter, bar_position: BarPosition, steps: Steps) -> Lifter? 
   }
 }
 
-// Returns none for someone who can't stand.
+// Returns what `descend` does, or none for someone who can't stand. It exists for its last claim: a
+// squat has a pose at every depth down to its bottom. That's what lets `least_change` rule a change
+// out by one depth with no pose, without running the descent.
 fn squat_of(lifter: Lifter) -> Squat? {
   claim never panics
   claim terminates
