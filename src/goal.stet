@@ -1,7 +1,7 @@
 // Compares a finished squat with the depth that the coach is after.
 import ./body { Angle, Pose, degree }
 import ./descent { Squat, descend }
-import ./lifter { Lifter, Tempo, default_tempo }
+import ./lifter { Lifter }
 import ./suggestions { Suggestion, has_true_pose, is_all_that_helps, is_entered, suggestions_for }
 
 // A depth, in whole degrees below parallel.
@@ -43,23 +43,4 @@ pub proof fn suggestion_comes_true(
   require outcome(squat, goal) is :missed(_, suggestions) and suggestions.has(suggestion)
   require is_entered(squat.lifter, suggestion.change, other)
   claim descend(other) returns entered and outcome(entered, goal) == :reached(suggestion.at_goal)
-}
-
-pub data Attempt { goal: Goal, outcome: Outcome }
-
-// All that's reported and drawn of one lifter.
-pub data Lift { squat: Squat, down_s: Tempo = default_tempo, attempt: Attempt? = none }
-
-pub fn lift(take squat: Squat, down_s: Tempo, goal: Goal?) -> Lift {
-  // Neither a goal nor a tempo ever changes the squat.
-  claim identical(result.squat, old squat)
-  claim result.down_s == down_s
-
-  attempt = goal.map(depth => Attempt { goal: depth, outcome: outcome(squat, depth) })
-  Lift { squat, down_s, attempt }
-}
-
-// At any two tempos, a lifter has the same pose at the goal, or the same shortfall and suggestions.
-pub proof fn tempo_changes_no_outcome(squat: Squat, goal: Goal?, one: Tempo, other: Tempo) {
-  claim identical(lift(squat, one, goal).attempt, lift(squat, other, goal).attempt)
 }

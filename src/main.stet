@@ -3,7 +3,8 @@ import io
 import parallel
 import system
 import ./descent { descend }
-import ./goal { Goal, Lift, lift }
+import ./goal { Goal }
+import ./lift { Lift, lift }
 import ./picture { picture }
 import ./report { summary }
 import ./team { read_team }

@@ -4,7 +4,8 @@ import ./body { skeleton }
 import ./descent { Squat }
 import ./figure { figure, reach }
 import ./gauges { gauges, peak_torque_nm }
-import ./goal { Goal, Lift, thigh_at }
+import ./goal { Goal, thigh_at }
+import ./lift { Lift }
 import ./marks { bar_trail, goal_line, lever_marks, plumb_line }
 import ./motion { Motion }
 import ./names { shortened, size_to_fit }

@@ -1,6 +1,6 @@
 import unicode
 import ./descent { descend }
-import ./goal { lift }
+import ./lift { lift }
 import ./lifter { Lifter, Tempo }
 import ./name { Name }
 import ./samples { average }

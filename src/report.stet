@@ -2,8 +2,9 @@
 import unicode
 import ./body { Angle, Lever, LeverJoint, Pose, degree, in_degrees }
 import ./descent { Squat }
-import ./goal { Lift, Outcome }
+import ./goal { Outcome }
 import ./joints { Joint }
+import ./lift { Lift }
 import ./lifter { Lifter, default_tempo }
 import ./peaks { peak_nm }
 import ./suggestions { Change, Suggestion }

@@ -1,6 +1,7 @@
 import ./body { hip_lever }
 import ./descent { descend }
-import ./goal { Goal, lift }
+import ./goal { Goal }
+import ./lift { lift }
 import ./lifter { BarPosition, Degrees, Lifter, Tempo }
 import ./suggestions { Dial }
 import ./samples { Person, average, model_torques }
