@@ -9,10 +9,7 @@ import ./lift { Lift }
 import ./marks { bar_trail, goal_line, lever_marks, plumb_line }
 import ./motion { Motion }
 import ./names { shortened, size_to_fit }
-import ./report {
-  depth_text, from_parallel, lean_text, levers_text, miss_text, limit_text, suggestion_text,
-  setup_text,
-}
+import ./report { depth_text, from_parallel, lean_text, limit_text, outcome_lines, setup_text }
 import ./svg { number }
 import ./timeline { Timeline, timelines_for }
 
@@ -80,17 +77,6 @@ fn verdict(squat: Squat) -> Html {
     <text class='verdict' y='{floor_y + 32}'>{limit_text(squat)}</text>
     <text y='{floor_y + 53}'>stops {depth_text(squat)}, {lean_text(squat.bottom())}</text>
     """
-}
-
-// Returns what a goal adds to the report, in lines that fit a panel.
-fn outcome_lines(lift: Lift) -> List<Text> {
-  attempt = lift.attempt else return []
-  lifter = lift.squat.lifter
-  match attempt.outcome {
-    :reached(pose) => ["at the goal: {lean_text(pose)}", levers_text(lifter, pose)]
-    :missed(shortfall, suggestions) => [miss_text(shortfall, suggestions)]
-      + suggestions.map(suggestion => suggestion_text(lifter, suggestion))
-  }
 }
 
 fn outcome_rows(lift: Lift) -> List<Html> {

@@ -2,7 +2,6 @@
 import unicode
 import ./body { Angle, Lever, LeverJoint, Pose, degree, in_degrees }
 import ./descent { Squat }
-import ./goal { Outcome }
 import ./joints { Joint }
 import ./lift { Lift }
 import ./lifter { Lifter, default_tempo }
@@ -61,12 +60,12 @@ fn peak_remark(squat: Squat, joint: LeverJoint) -> Text {
   "at the bottom; peak {whole(peak_nm(squat, joint))} N·m"
 }
 
-pub fn levers_text(lifter: Lifter, pose: Pose) -> Text {
+fn levers_text(lifter: Lifter, pose: Pose) -> Text {
   LeverJoint.all.map(joint => "{joint.name} {lever_text(joint.lever(lifter, pose))}").join("; ")
 }
 
 // The shortfall is rounded up, so that nobody misses by 0°.
-pub fn miss_text(shortfall: Angle, suggestions: [Suggestion]) -> Text {
+fn miss_text(shortfall: Angle, suggestions: [Suggestion]) -> Text {
   hope = if suggestions.is_empty() {
     "no one change would reach it"
   } else {
@@ -86,18 +85,27 @@ fn change_text(lifter: Lifter, change: Change) -> Text {
   }
 }
 
-pub fn suggestion_text(lifter: Lifter, suggestion: Suggestion) -> Text {
+fn suggestion_text(lifter: Lifter, suggestion: Suggestion) -> Text {
   "{change_text(lifter, suggestion.change)}: {lean_text(suggestion.at_goal)}"
 }
 
-fn goal_lines(lifter: Lifter, outcome: Outcome) -> Text {
-  match outcome {
-    :reached(pose) => "  at the goal: {lean_text(pose)}; {levers_text(lifter, pose)}\n"
-    :missed(shortfall, suggestions) => {
-      list = suggestions.map(suggestion => "    {suggestion_text(lifter, suggestion)}\n").join("")
-      "  {miss_text(shortfall, suggestions)}\n{list}"
-    }
+// Returns the answer to the goal, if there's one: a line that leads, and then a line for each
+// detail.
+pub fn outcome_lines(lift: Lift) -> List<Text> {
+  attempt = lift.attempt else return []
+  lifter = lift.squat.lifter
+  match attempt.outcome {
+    :reached(pose) => ["at the goal: {lean_text(pose)}", levers_text(lifter, pose)]
+    :missed(shortfall, suggestions) =>
+      [miss_text(shortfall, suggestions)] + suggestions.map(one => suggestion_text(lifter, one))
   }
+}
+
+// A terminal is wider than a panel, so a goal that's reached takes only one line here.
+fn outcome_text(lift: Lift) -> Text {
+  attempt = lift.attempt else return ""
+  separator = if attempt.outcome is :reached(_) { "; " } else { "\n    " }
+  "  {outcome_lines(lift).join(separator)}\n"
 }
 
 pub fn summary(lift: Lift) -> Text {
@@ -115,6 +123,5 @@ pub fn summary(lift: Lift) -> Text {
 
   who = if setup_text(lift) is some(setup) { "{lifter.name} ({setup})" } else { "{lifter.name}" }
   headline = "{who} is {limit_text(squat)}: stops {depth_text(squat)}, {lean_text(bottom)}"
-  ending = if lift.attempt is some(attempt) { goal_lines(lifter, attempt.outcome) } else { "" }
-  "{headline}\n{unicode.format_table(rows, [:left, :left, :left])}{ending}"
+  "{headline}\n{unicode.format_table(rows, [:left, :left, :left])}{outcome_text(lift)}"
 }
