@@ -1,6 +1,7 @@
 // Lays the lifters out side by side, all to one scale, as an animated SVG file.
 import markup
 import ./body { skeleton }
+import ./card { card, panel_width }
 import ./descent { Squat }
 import ./figure { figure, reach }
 import ./gauges { gauges, peak_torque_nm }
@@ -8,15 +9,12 @@ import ./goal { Goal, thigh_at }
 import ./lift { Lift }
 import ./marks { bar_trail, goal_line, lever_marks, plumb_line }
 import ./motion { Motion }
-import ./names { shortened, size_to_fit }
+import ./nameplate { name_clip, nameplate }
 import ./report { depth_text, from_parallel, lean_text, limit_text, outcome_lines, setup_text }
 import ./svg { number }
 import ./timeline { Timeline, timelines_for }
 
 // These are in pixels.
-const panel_width = 420
-const name_room = panel_width - 24
-const name_size = 24.0  // as in style.html
 const gauges_end_y = 714
 const line_height = 20
 const legend_height = 88
@@ -45,18 +43,6 @@ fn largest_scale(squat: Squat) -> F64 {
   min(stage_width / 2.0 / half_width, stage_height / height)
 }
 
-// A viewer's font may be wider than any that was allowed for, so names also end at the card's edge.
-fn name_clip() -> Html {
-  "<clipPath id='name-room'><rect x='{6 - panel_width / 2}' y='6' width='{panel_width - 12}' height='72'/></clipPath>"
-}
-
-fn name_line(name: Str) -> Html {
-  shown = shortened(name)
-  size = size_to_fit(shown, name_room)
-  if size >= name_size { return "<text class='name' y='38'>{shown}</text>" }
-  "<text class='name' y='38' style='font-size: {size}px'>{shown}</text>"
-}
-
 fn heading(lift: Lift) -> Html {
   lifter = lift.squat.lifter
   setup: Html = if setup_text(lift) is some(text) {
@@ -66,7 +52,7 @@ fn heading(lift: Lift) -> Html {
   }
 
   """
-    {name_line(Str(lifter.name))}
+    {nameplate(lifter.name)}
     <text class='note' y='60'>shin {number(lifter.shin_cm)} · thigh {number(lifter.thigh_cm)} · torso {number(lifter.torso_cm)} · foot {number(lifter.foot_cm)} cm</text>
     <text class='note' y='78'>body {number(lifter.body_kg)} kg · bar {number(lifter.bar_kg)} kg{setup}</text>
     """
@@ -116,7 +102,7 @@ fn panel(
   tint = Tint.all[position % Tint.all.size]
   """
     <g class='lifter {tint.name}' transform='translate({position * panel_width + half})'>
-    <rect class='card' x='{6 - half}' y='6' width='{panel_width - 12}' height='{panel_height - 12}' rx='12'/>
+    {card(panel_height)}
     {heading(lift)}
     <g class='stage' transform='translate(0 {floor_y}) scale({scale.round_to(4)} {-scale.round_to(4)})'>
     {figure(motion)}

@@ -1,10 +1,34 @@
-// Fits a lifter's name to its panel. Widths are in thousandths of the type's size.
+// Draws a lifter's name at the top of their card. It's shortened if it's too long, set smaller if
+// it's too wide, and clipped if a viewer still draws it wider.
+import markup
 import unicode
+import ./card { card_left, card_top, card_width }
+import ./name { Name }
 
 const most_characters = 40
 
+// These are in pixels.
+const side_padding = 6
+const room = card_width - 2 * side_padding
+const usual_size = 24.0  // as in style.html
+const baseline_y = 38
+const clip_height = 72
+
+pub fn nameplate(name: Name) -> Html {
+  shown = shortened(Str(name))
+  size = size_to_fit(shown)
+  if size >= usual_size { return "<text class='name' y='{baseline_y}'>{shown}</text>" }
+  "<text class='name' y='{baseline_y}' style='font-size: {size}px'>{shown}</text>"
+}
+
+// A viewer's font may be wider than any that was allowed for, so names also end at the card's edge.
+// The picture needs this once, and style.html applies it to every name.
+pub fn name_clip() -> Html {
+  "<clipPath id='name-room'><rect x='{card_left}' y='{card_top}' width='{card_width}' height='{clip_height}'/></clipPath>"
+}
+
 // Returns the name whole, or its two ends if it's too long. An accent or an emoji is never split.
-pub fn shortened(name: Str) -> Text {
+fn shortened(name: Str) -> Text {
   characters = unicode.graphemes(name).list()
   if characters.size <= most_characters { return name }
 
@@ -13,6 +37,7 @@ pub fn shortened(name: Str) -> Text {
 }
 
 // The common characters of bold Helvetica and Arial, each in the first row that's wide enough.
+// Widths are in thousandths of the type's size.
 const widths: List<(Int, Text)> = [
   (280, " ',./I\\ijl|ΙιıłіјІ‘’"),
   (333, "!()-:;[]`ft"),
@@ -52,8 +77,8 @@ fn width_of(c: Char) -> Int {
   }
 }
 
-// Returns the largest type, to a hundredth of a pixel, in which the text fits this many pixels.
-pub fn size_to_fit(text: Str, room: Int) -> F64 {
+// Returns the largest type, to a hundredth of a pixel, in which the text fits the room.
+fn size_to_fit(text: Str) -> F64 {
   require not text.is_empty()
 
   F64(100 * 1000 * room / text.char_list().sum(c => width_of(c))) / 100.0
