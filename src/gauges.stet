@@ -1,8 +1,8 @@
 // The bars below a figure, which fill as it moves. They're in pixels, centered on x = 0.
 import markup
 import ./body { LeverJoint, Pose }
-import ./descent { Squat }
 import ./joints { Joint }
+import ./lift { Lift }
 import ./lifter { Lifter }
 import ./motion { Motion }
 import ./peaks { peak_nm }
@@ -13,9 +13,13 @@ import ./timeline { Frame, Timeline }
 const row_height = 20
 const full_width = 160.0
 
-// Returns the greatest torque at either joint, anywhere in the squat.
-pub fn peak_torque_nm(squat: Squat) -> F64 {
-  LeverJoint.all.map(joint => peak_nm(squat, joint).abs()).max() else panic("there are two joints")
+// Returns the torque that fills a leverage gauge. Everyone is drawn to one scale, so it's the
+// largest of all their peaks.
+pub fn full_scale_nm(lifts: [Lift]) -> F64 {
+  require lifts.size > 0
+
+  peaks = lifts.flat_map(lift => LeverJoint.all.map(joint => peak_nm(lift.squat, joint).abs()))
+  peaks.max() else panic("there's a lifter")
 }
 
 fn gauge(
@@ -60,7 +64,7 @@ fn lever_gauge(motion: Motion, row: Int, joint: LeverJoint, full_nm: F64) -> Htm
   })
 }
 
-// `full_nm` is the torque that fills a leverage gauge, which has to be the same for all lifters.
+// `full_nm` comes from `full_scale_nm`.
 pub fn gauges(motion: Motion, full_nm: F64) -> Html {
   require full_nm > 0.0  // The weight is ahead of the ankle, so even standing takes some torque.
 

@@ -4,7 +4,7 @@ import ./body { skeleton }
 import ./card { card, panel_width }
 import ./descent { Squat }
 import ./figure { figure, reach }
-import ./gauges { gauges, peak_torque_nm }
+import ./gauges { full_scale_nm, gauges }
 import ./goal { Goal, thigh_at }
 import ./lift { Lift }
 import ./marks { bar_trail, goal_line, lever_marks, plumb_line }
@@ -124,7 +124,7 @@ pub fn picture(lifts: [Lift]) -> Text {
   require lifts.size > 0
 
   scale = lifts.map(lift => largest_scale(lift.squat)).min() else panic("there's a lifter")
-  full_nm = lifts.map(lift => peak_torque_nm(lift.squat)).max() else panic("there's a lifter")
+  full_nm = full_scale_nm(lifts)
   most_lines = lifts.map(lift => outcome_lines(lift).size).max() else panic("there's a lifter")
   panel_height = gauges_end_y + most_lines * line_height
   timelines = timelines_for(lifts.map(lift => lift.down_s))
