@@ -6,32 +6,37 @@ import ./samples { header }
 const ana = "Ana,42,38,54,25,70,80,36,145,135"
 const ben = "Ben,40,48,46,25,70,80,36,145,135"
 
-// Runs a test's commands on a machine where team.csv has these rows.
-fn with_team(rows: [Str], scene: fn()) {
-  team = "{header}\n{rows.join("\n")}\n"
+// These go after the required columns.
+const with_setup = ",heel_mm,bar_position"
+const with_setup_and_tempo = ",heel_mm,bar_position,down_s"
+
+fn team_file(rows: [Str], more_columns: Str = "") -> Text {
+  "{header}{more_columns}\n{rows.join("\n")}\n"
+}
+
+// Runs a test's commands on a machine where team.csv has this text.
+fn with_team(team: Str, scene: fn()) {
   scenarios.run(main, autostart: false, files: [("team.csv", team)], scene)
 }
 
-// The same, for rows that end with a setup.
-fn with_setups(rows: [Str], scene: fn()) {
-  team = "{header},heel_mm,bar_position\n{rows.join("\n")}\n"
-  scenarios.run(main, autostart: false, files: [("team.csv", team)], scene)
-}
+fn saved_svg() -> Text { read_file("squat.svg") else panic("it was saved") }
 
-// The same, for rows that end with a setup and a tempo.
-fn with_tempos(rows: [Str], scene: fn()) {
-  team = "{header},heel_mm,bar_position,down_s\n{rows.join("\n")}\n"
-  scenarios.run(main, autostart: false, files: [("team.csv", team)], scene)
-}
-
-fn expect_refusal(rows: [Str], message: Str) {
-  with_team(rows, () => {
-    expect run_command("team.csv") == CommandResult { exit_code: 1, stderr: "squat: {message}\n" }
-    expect read_file("squat.svg") is none
+fn expect_report(team: Str, stdout: Str, options: Str = "", stderr: Str = "") {
+  with_team(team, () => {
+    expect run_command("team.csv {options}") == CommandResult { stdout, stderr }
   })
 }
 
-const ana_and_ben = """
+// The message is all that's printed, nothing is saved, and the file of lifters is left alone.
+fn expect_refusal(team: Str, message: Str, options: Str = "", exit_code: Int = 1) {
+  with_team(team, () => {
+    expect run_command("team.csv {options}")
+      == CommandResult { exit_code, stderr: "squat: {message}\n" }
+    expect read_file("squat.svg") is none and read_file("team.csv") == team
+  })
+}
+
+const ana_report = """
   Ana is limited by the hip: stops 19° below parallel, back leans 26°
     ankle          35.7° of 36°
     knee           145° of 145°    ran out too
@@ -39,6 +44,9 @@ const ana_and_ben = """
     hip leverage   17 cm, 215 N·m  at the bottom; peak 276 N·m
     knee leverage  19 cm, 261 N·m  at the bottom; peak 261 N·m
 
+  """
+
+const ben_report = """
   Ben is limited by the ankle: stops 9° above parallel, back leans 54°
     ankle          36° of 36°      <- the limit
     knee           116.9° of 145°
@@ -48,10 +56,10 @@ const ana_and_ben = """
 
   """
 
+const ana_and_ben = "{ana_report}\n{ben_report}"
+
 test "each lifter is reported, in the file's order" with scenarios {
-  with_team([ana, ben], () => {
-    expect run_command("team.csv") == CommandResult { stdout: ana_and_ben }
-  })
+  expect_report(team_file([ana, ben]), ana_and_ben)
 }
 
 test "leverage is marked as the bottom's, and has its peak beside it" with scenarios {
@@ -71,25 +79,16 @@ test "leverage is marked as the bottom's, and has its peak beside it" with scena
       knee leverage  8 cm, 116 N·m   at the bottom; peak 263 N·m
 
     """
-  with_team(["Cy,42,42,50,26,75,80,45,155,150", "Cy,42,42,50,26,75,80,45,110,150"], () => {
-    expect run_command("team.csv") == CommandResult { stdout }
-  })
+  rows = ["Cy,42,42,50,26,75,80,45,155,150", "Cy,42,42,50,26,75,80,45,110,150"]
+  expect_report(team_file(rows), stdout)
 }
 
 test "a setup that isn't the default follows the name" with scenarios {
-  with_setups(["{ben},,", "{ben},20,", "{ben},,low", "{ben},0,front", "{ben},20,low"], () => {
-    expect run_command("team.csv") == CommandResult { stdout: ben_in_each_setup }
-  })
+  rows = ["{ben},,", "{ben},20,", "{ben},,low", "{ben},0,front", "{ben},20,low"]
+  expect_report(team_file(rows, with_setup), "{ben_report}\n{ben_in_other_setups}")
 }
 
-const ben_in_each_setup = """
-  Ben is limited by the ankle: stops 9° above parallel, back leans 54°
-    ankle          36° of 36°      <- the limit
-    knee           116.9° of 145°
-    hip            135° of 135°    ran out too
-    hip leverage   31 cm, 382 N·m  at the bottom; peak 385 N·m
-    knee leverage  18 cm, 247 N·m  at the bottom; peak 247 N·m
-
+const ben_in_other_setups = """
   Ben (20 mm heel) is limited by the ankle: stops 3° above parallel, back leans 48°
     ankle          36° of 36°      <- the limit
     knee           127.7° of 145°
@@ -142,10 +141,7 @@ test "a bad setup is refused" with scenarios {
       "Cy has a heel_mm whose tilt plus ankle_deg is over 90 degrees",
     ),
   )
-  with_setups(["{ana},0,high", row], () => {
-    expect run_command("team.csv") == CommandResult { exit_code: 1, stderr: "squat: {message}\n" }
-    expect read_file("squat.svg") is none
-  })
+  expect_refusal(team_file(["{ana},0,high", row], with_setup), message)
 }
 
 test "a tempo other than 2 follows the name, and changes nothing else in the report"
@@ -157,10 +153,7 @@ test "a tempo other than 2 follows the name, and changes nothing else in the rep
     ("1", "3", "Ana (1 s down) is", "Ben (3 s down) is"),
   )
   stdout = ana_and_ben.replace("Ana is", ana_is).replace("Ben is", ben_is)
-  team = "{header},down_s\n{ana},{ana_s}\n{ben},{ben_s}\n"
-  scenarios.run(main, autostart: false, files: [("team.csv", team)], () => {
-    expect run_command("team.csv") == CommandResult { stdout }
-  })
+  expect_report(team_file(["{ana},{ana_s}", "{ben},{ben_s}"], ",down_s"), stdout)
 }
 
 test "a tempo comes last in the setup, and is never suggested" with scenarios {
@@ -186,9 +179,8 @@ test "a tempo comes last in the setup, and is never suggested" with scenarios {
       at the goal: back leans 40°; hip 28 cm, 349 N·m; knee 21 cm, 288 N·m
 
     """
-  with_tempos(["{ben},20,low,4", "{ben},25,front,1"], () => {
-    expect run_command("team.csv --goal 0") == CommandResult { stdout }
-  })
+  team = team_file(["{ben},20,low,4", "{ben},25,front,1"], with_setup_and_tempo)
+  expect_report(team, stdout, "--goal 0")
 }
 
 test "a tempo that isn't 1 to 10 whole seconds is refused" with scenarios {
@@ -199,25 +191,21 @@ test "a tempo that isn't 1 to 10 whole seconds is refused" with scenarios {
     ("2.5", "must be a whole number"),
     ("slow", "must be a whole number"),
   )
-  with_tempos(["{ana},,,5", "{ben},,,{down_s}"], () => {
-    expect run_command("team.csv")
-      == CommandResult { exit_code: 1, stderr: "squat: down_s: {problem}, on line 3\n" }
-    expect read_file("squat.svg") is none
-  })
+  team = team_file(["{ana},,,5", "{ben},,,{down_s}"], with_setup_and_tempo)
+  expect_refusal(team, "down_s: {problem}, on line 3")
 }
 
 test "a goal adds to each report, and changes nothing in it" with scenarios {
-  expected = ana_and_ben.replace(
-    "261 N·m\n",
-    "261 N·m\n  at the goal: back leans 32°; hip 22 cm, 276 N·m; knee 16 cm, 228 N·m\n",
-  )
-    + "  misses the goal by 9.2°; any one of these would reach it:\n"
-    + "    9° more at the ankle: back leans 45°\n"
-    + "    11° more at the hip: back leans 56°\n"
-    + "    heel of 30 mm: back leans 45°\n"
-  with_team([ana, ben], () => {
-    expect run_command("team.csv --goal 0") == CommandResult { stdout: expected }
-  })
+  stdout = """
+    {ana_report}  at the goal: back leans 32°; hip 22 cm, 276 N·m; knee 16 cm, 228 N·m
+
+    {ben_report}  misses the goal by 9.2°; any one of these would reach it:
+        9° more at the ankle: back leans 45°
+        11° more at the hip: back leans 56°
+        heel of 30 mm: back leans 45°
+
+    """
+  expect_report(team_file([ana, ben]), stdout, "--goal 0")
 }
 
 test "a millimeter decides whether the goal is reached" with scenarios {
@@ -267,9 +255,7 @@ test "a millimeter decides whether the goal is reached" with scenarios {
         heel of 17 mm: back leans 45°
 
     """
-  with_setups(rows, () => {
-    expect run_command("team.csv --goal 0") == CommandResult { stdout }
-  })
+  expect_report(team_file(rows, with_setup), stdout, "--goal 0")
 }
 
 test "only the changes that get there are listed, in order" with scenarios {
@@ -309,9 +295,7 @@ test "only the changes that get there are listed, in order" with scenarios {
         front bar: back leans 28°
 
     """
-  with_setups(rows, () => {
-    expect run_command("team.csv --goal 10") == CommandResult { stdout }
-  })
+  expect_report(team_file(rows, with_setup), stdout, "--goal 10")
 }
 
 test "a goal on a wedge, with an ankle that's bent back" with scenarios {
@@ -334,9 +318,7 @@ test "a goal on a wedge, with an ankle that's bent back" with scenarios {
       at the goal: back leans 29°; hip 25 cm, 369 N·m; knee 16 cm, 254 N·m
 
     """
-  with_setups(rows, () => {
-    expect run_command("team.csv --goal 5") == CommandResult { stdout }
-  })
+  expect_report(team_file(rows, with_setup), stdout, "--goal 5")
 }
 
 test "a suggestion shows the lean that it takes, in the report and the panel" with scenarios {
@@ -360,10 +342,11 @@ test "a suggestion shows the lean that it takes, in the report and the panel" wi
       at the goal: back leans 87°; hip 35 cm, 199 N·m; knee 5 cm, 34 N·m
 
     """
-  with_team(["Nia,39,37,46,21,56,20,33,105,148", "Nia,39,37,46,21,56,20,33,105,177"], () => {
+  team = team_file(["Nia,39,37,46,21,56,20,33,105,148", "Nia,39,37,46,21,56,20,33,105,177"])
+  with_team(team, () => {
     expect run_command("team.csv --goal 0") == CommandResult { stdout }
 
-    svg = read_file("squat.svg") else panic("it was saved")
+    svg = saved_svg()
     expect svg.contains(">8° more at the knee: back leans 58°<")
     expect svg.contains(">29° more at the hip: back leans 87°<")
   })
@@ -371,7 +354,7 @@ test "a suggestion shows the lean that it takes, in the report and the panel" wi
 
 test "a goal that isn't 0 to 45 whole degrees is a wrong command" with scenarios {
   goal = each("46", "-1", "2.5", "deep", "")
-  with_team([ana], () => {
+  with_team(team_file([ana]), () => {
     result = run_command("team.csv --goal {goal}")
     expect result.exit_code == 2 and result.stdout == "" and result.stderr.contains("--goal")
     expect read_file("squat.svg") is none
@@ -380,7 +363,7 @@ test "a goal that isn't 0 to 45 whole degrees is a wrong command" with scenarios
 
 test "a lifter who can't stand is refused by name" with scenarios {
   expect_refusal(
-    [ana, "Cy,42,38,54,25,70,80,0,145,0"],
+    team_file([ana, "Cy,42,38,54,25,70,80,0,145,0"]),
     "Cy can't balance even when standing, with these lengths and joint limits",
   )
 }
@@ -399,44 +382,28 @@ test "a bad cell is refused with its line and column" with scenarios {
     ("\u{202a}\u{202c},40,48,46,25,70,80,36,145,135", "name: must be one line, and not blank"),
     ("\u{1b}[2J,42,38,54,25,70,80,36,145,135", "name: must be one line, and not blank"),
   )
-  expect_refusal([ana, row], "{message}, on line 3")
+  expect_refusal(team_file([ana, row]), "{message}, on line 3")
 }
 
-// Runs the command on a file of Ben alone, with these headings and cells after the usual ones.
-fn expect_with_columns(headings: Str, cells: Str, expected: CommandResult) {
-  team = "{header},{headings}\n{ben},{cells}\n"
-  scenarios.run(main, autostart: false, files: [("team.csv", team)], () => {
-    expect run_command("team.csv") == expected
-  })
-}
-
-fn plain_ben() -> Text {
-  ana_and_ben.cut_text("\n\n").1 else panic("Ben comes second")
-}
+fn ignoring(columns: Str) -> Text { "squat: ignoring unknown columns: {columns}\n" }
 
 test "a misspelled column is ignored, and named" with scenarios {
-  expect_with_columns("Heel_mm,Down_s", "30,5", CommandResult {
-    stdout: plain_ben(),
-    stderr: "squat: ignoring unknown columns: Heel_mm, Down_s\n",
-  })
+  team = team_file(["{ben},30,5"], ",Heel_mm,Down_s")
+  expect_report(team, ben_report, stderr: ignoring("Heel_mm, Down_s"))
 }
 
 test "so is one in other units, beside one that's read" with scenarios {
-  expect_with_columns("heel_cm,down_s", "3,5", CommandResult {
-    stdout: plain_ben().replace("Ben is", "Ben (5 s down) is"),
-    stderr: "squat: ignoring unknown columns: heel_cm\n",
-  })
+  team = team_file(["{ben},3,5"], ",heel_cm,down_s")
+  stdout = ben_report.replace("Ben is", "Ben (5 s down) is")
+  expect_report(team, stdout, stderr: ignoring("heel_cm"))
 }
 
 test "two columns called notes are accepted, and named once" with scenarios {
   team = "notes,{header},notes\nleft knee sore,{ben},retest in May\n"
-  scenarios.run(main, autostart: false, files: [("team.csv", team)], () => {
-    expect run_command("team.csv")
-      == CommandResult { stdout: plain_ben(), stderr: "squat: ignoring unknown columns: notes\n" }
-  })
+  expect_report(team, ben_report, stderr: ignoring("notes"))
 }
 
-const all_columns = "{header},heel_mm,bar_position,down_s"
+const all_columns = "{header}{with_setup_and_tempo}"
 
 // Every cell differs from its default. With stiff knees there are few poses to solve.
 const all_cells = "Cy,42,38,54,25,70,80,5,1,135,3,low,1"
@@ -477,7 +444,7 @@ test "unknown columns change nothing, and all that have a heading are named" (
   line = system.unquoted_line("squat: ignoring unknown columns: {named.join(", ")}")
   quoted = headings.map(heading => "\"{heading.replace("\"", "\"\"")}\"")
   team = "{quoted.join(",")}\n{cells.join(",")}\n"
-  scenarios.run(main, autostart: false, files: [("team.csv", team)], () => {
+  with_team(team, () => {
     scenarios.write_file("plain.csv", "{all_columns}\n{all_cells}\n")
     plain = run_command("plain.csv --out plain.svg")
     expect plain.exit_code == 0 and plain.stderr == ""
@@ -496,32 +463,28 @@ test "a known column that's repeated is refused" with scenarios {
     (column, "two columns have the same name, on line 1"),
     ("{column} ", "{column} : appears twice, on line 2"),
   )
-  team = "{all_columns},{again}\n{all_cells},{cell}\n"
-  scenarios.run(main, autostart: false, files: [("team.csv", team)], () => {
-    expect run_command("team.csv") == CommandResult { exit_code: 1, stderr: "squat: {message}\n" }
-    expect read_file("squat.svg") is none
-  })
+  expect_refusal("{all_columns},{again}\n{all_cells},{cell}\n", message)
 }
 
 test "a file with no lifters is refused" with scenarios {
-  expect_refusal([], "there are no lifters: add a row for each below the header")
+  expect_refusal(team_file([]), "there are no lifters: add a row for each below the header")
 }
 
 test "a missing file exits with 2" with scenarios {
-  with_team([ana], () => {
+  with_team(team_file([ana]), () => {
     expect run_command("x")
       == CommandResult { exit_code: 2, stderr: "squat: \"x\": no such file or folder\n" }
   })
 }
 
 test "the animation is saved as squat.svg, or where --out says" with scenarios {
-  with_team([ana, ben], () => {
+  with_team(team_file([ana, ben]), () => {
     expect run_command("team.csv --out other.svg").exit_code == 0
     expect read_file("squat.svg") is none
     expect run_command("team.csv").exit_code == 0
     expect read_file("squat.svg") == read_file("other.svg")
 
-    svg = read_file("squat.svg") else panic("it was saved")
+    svg = saved_svg()
     expect svg.contains(">limited by the hip<") and svg.contains(">limited by the ankle<")
   })
 }
@@ -530,9 +493,9 @@ test "the loop is four seconds longer than the slowest tempo, at 25 frames a sec
     with scenarios {
   (tempos, seconds) = each(("5", 9), ("1", 5), ("", 6), ("1,", 6), ("1,10,3", 14))
   rows = tempos.split(',').map(down_s => "{ana},,,{down_s}")
-  with_tempos(rows.map(row => row[..]), () => {
+  with_team(team_file(rows.map(row => row[..]), with_setup_and_tempo), () => {
     expect run_command("team.csv").exit_code == 0
-    svg = read_file("squat.svg") else panic("it was saved")
+    svg = saved_svg()
     animations = svg.split('<').filter(tag => tag.starts_with("animate"))
     expect animations.size > 0
     for tag in animations {
@@ -545,9 +508,9 @@ test "names that differ only at the end are told apart, and a wide one is set sm
     with scenarios {
   names = ["Alexandra Richardson (May)", "Alexandra Richardson (June)", "WWWWWWWWWWWWWWWWWWWWWW"]
   rows = names.map(name => ana.replace("Ana", name))
-  with_team(rows.map(row => row[..]), () => {
+  with_team(team_file(rows.map(row => row[..])), () => {
     result = run_command("team.csv")
-    svg = read_file("squat.svg") else panic("it was saved")
+    svg = saved_svg()
     for name in names {
       expect result.stdout.contains("{name} is limited by the hip")
         and svg.contains(">{name}</text>")
@@ -560,48 +523,39 @@ test "names that differ only at the end are told apart, and a wide one is set sm
 
 test "a pasted name loses its direction marks" with scenarios {
   hebrew = "\u{5d3}\u{5e0}\u{5d4}"
-  with_team(
-    [ana.replace("Ana", "\u{202a}Jo\u{202c}"), ben.replace("Ben", "{hebrew}\u{200f}")],
-    () => {
-      expect run_command("team.csv")
-        == CommandResult { stdout: ana_and_ben.replace("Ana", "Jo").replace("Ben", hebrew) }
+  team =
+    team_file([ana.replace("Ana", "\u{202a}Jo\u{202c}"), ben.replace("Ben", "{hebrew}\u{200f}")])
+  with_team(team, () => {
+    expect run_command("team.csv")
+      == CommandResult { stdout: ana_and_ben.replace("Ana", "Jo").replace("Ben", hebrew) }
 
-      svg = read_file("squat.svg") else panic("it was saved")
-      expect svg.contains(">Jo</text>") and svg.contains(">{hebrew}</text>")
-    },
-  )
+    svg = saved_svg()
+    expect svg.contains(">Jo</text>") and svg.contains(">{hebrew}</text>")
+  })
 }
 
 test "a name can't add markup" with scenarios {
-  with_team(["<b>Cy & Di,42,38,54,25,70,80,36,145,135"], () => {
+  with_team(team_file(["<b>Cy & Di,42,38,54,25,70,80,36,145,135"]), () => {
     expect run_command("team.csv").exit_code == 0
-    expect read_file("squat.svg") is some(svg) and svg.contains(">&lt;b&gt;Cy &amp; Di<")
+    expect saved_svg().contains(">&lt;b&gt;Cy &amp; Di<")
   })
 }
 
 test "the animation never overwrites the lifters" with scenarios {
-  with_team([ana], () => {
-    expect run_command("team.csv --out ./team.csv") == CommandResult {
-      exit_code: 2,
-      stderr: "squat: the animation would overwrite the lifters\n",
-    }
-
-    expect read_file("team.csv") == "{header}\n{ana}\n"
-  })
+  message = "the animation would overwrite the lifters"
+  expect_refusal(team_file([ana]), message, "--out ./team.csv", exit_code: 2)
 }
 
 test "a kill, a power cut or a failing disk leaves the old animation or the new one"
     with scenarios {
   // With stiff knees there are few poses to solve, in each of the many runs.
-  with_team(["Cy,42,38,54,25,70,80,5,1,135"], () => {
+  with_team(team_file(["Cy,42,38,54,25,70,80,5,1,135"]), () => {
     scenarios.write_file("squat.svg", "the old animation")
     check_all_or_nothing("team.csv")
   })
 }
 
 test "an animation that can't be saved exits with 3" with scenarios {
-  with_team([ana], () => {
-    expect run_command("team.csv --out gone/a.svg")
-      == CommandResult { exit_code: 3, stderr: "squat: \"gone/a.svg\": no such file or folder\n" }
-  })
+  message = "\"gone/a.svg\": no such file or folder"
+  expect_refusal(team_file([ana]), message, "--out gone/a.svg", exit_code: 3)
 }
