@@ -1,3 +1,5 @@
+import server/scenarios { CommandResult, run_command }
+import ./main { ana, ana_and_ben, ben, saved_svg, team_file, with_team }
 import ./samples { header }
 import ./team { read_team }
 
@@ -40,4 +42,17 @@ test "each direction mark is dropped, and other invisible characters are kept or
 
   bad = each("", " ", "\u{a0}", "J\no", "J\u{2028}o", "J\to")
   expect reading_of("{mark}{bad}") == "refused: name: must be one line, and not blank, on line 2"
+}
+
+test "a pasted name loses its direction marks" with scenarios {
+  hebrew = "\u{5d3}\u{5e0}\u{5d4}"
+  team =
+    team_file([ana.replace("Ana", "\u{202a}Jo\u{202c}"), ben.replace("Ben", "{hebrew}\u{200f}")])
+  with_team(team, () => {
+    expect run_command("team.csv")
+      == CommandResult { stdout: ana_and_ben.replace("Ana", "Jo").replace("Ben", hebrew) }
+
+    svg = saved_svg()
+    expect svg.contains(">Jo</text>") and svg.contains(">{hebrew}</text>")
+  })
 }

@@ -1,10 +1,12 @@
+import server/scenarios
 import ./body { hip_lever }
 import ./descent { descend }
 import ./goal { Goal }
 import ./lift { lift }
 import ./lifter { BarPosition, Degrees, Lifter, Tempo }
-import ./suggestions { Dial }
+import ./main { ana, ana_and_ben, ben, ben_report, expect_report, team_file, with_setup }
 import ./samples { Person, average, model_torques }
+import ./suggestions { Dial }
 
 // With no bend at the ankle, the thigh gets exactly as far as the knee bends.
 test "depth is told from parallel" {
@@ -123,4 +125,65 @@ test "that holds for people too, at any tempo and goal" (
 ) {
   if person.is_top_heavy() { return }
   expect_true_peaks(lift(descend(person.lifter()), down_s, goal))
+}
+
+test "each lifter is reported, in the file's order" with scenarios {
+  expect_report(team_file([ana, ben]), ana_and_ben)
+}
+
+test "leverage is marked as the bottom's, and has its peak beside it" with scenarios {
+  stdout = """
+    Cy is limited by the hip: stops 30° below parallel, back leans 30°
+      ankle          34.7° of 45°
+      knee           155° of 155°    ran out too
+      hip            150° of 150°    <- the limit
+      hip leverage   19 cm, 239 N·m  at the bottom; peak 300 N·m
+      knee leverage  18 cm, 256 N·m  at the bottom; peak 274 N·m
+
+    Cy is limited by the knee: stops at parallel, back leans 60°
+      ankle          19.9° of 45°
+      knee           110° of 110°    <- the limit
+      hip            150° of 150°    ran out too
+      hip leverage   36 cm, 458 N·m  at the bottom; peak 459 N·m
+      knee leverage  8 cm, 116 N·m   at the bottom; peak 263 N·m
+
+    """
+  rows = ["Cy,42,42,50,26,75,80,45,155,150", "Cy,42,42,50,26,75,80,45,110,150"]
+  expect_report(team_file(rows), stdout)
+}
+
+const ben_in_other_setups = """
+  Ben (20 mm heel) is limited by the ankle: stops 3° above parallel, back leans 48°
+    ankle          36° of 36°      <- the limit
+    knee           127.7° of 145°
+    hip            135° of 135°    ran out too
+    hip leverage   28 cm, 345 N·m  at the bottom; peak 348 N·m
+    knee leverage  21 cm, 291 N·m  at the bottom; peak 291 N·m
+
+  Ben (low bar) is limited by the ankle: stops 15° above parallel, back leans 60°
+    ankle          36° of 36°      <- the limit
+    knee           110.7° of 145°
+    hip            135° of 135°    ran out too
+    hip leverage   29 cm, 368 N·m  at the bottom; peak 369 N·m
+    knee leverage  18 cm, 247 N·m  at the bottom; peak 247 N·m
+
+  Ben (front bar) is limited by the ankle: stops 12° above parallel, back leans 45°
+    ankle          36° of 36°      <- the limit
+    knee           114.5° of 145°
+    hip            123.5° of 135°
+    hip leverage   30 cm, 378 N·m  at the bottom; peak 378 N·m
+    knee leverage  18 cm, 247 N·m  at the bottom; peak 247 N·m
+
+  Ben (low bar, 20 mm heel) is limited by the ankle: stops 9° above parallel, back leans 54°
+    ankle          36° of 36°      <- the limit
+    knee           121.5° of 145°
+    hip            135° of 135°    ran out too
+    hip leverage   27 cm, 338 N·m  at the bottom; peak 340 N·m
+    knee leverage  21 cm, 291 N·m  at the bottom; peak 291 N·m
+
+  """
+
+test "a setup that isn't the default follows the name" with scenarios {
+  rows = ["{ben},,", "{ben},20,", "{ben},,low", "{ben},0,front", "{ben},20,low"]
+  expect_report(team_file(rows, with_setup), "{ben_report}\n{ben_in_other_setups}")
 }
