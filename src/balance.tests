@@ -38,7 +38,7 @@ test "longer thighs need more lean" {
   expect at_parallel(Lifter { ..supple, thigh_cm: 50.0 }).back > at_parallel(supple).back
 }
 
-test "with both stiff, there's no pose at parallel" {
+test "with a stiff ankle and a stiff hip, there's no pose at parallel" {
   expect balanced_pose(Lifter { ..average, ankle_deg: 30, hip_deg: 120 }, 90 * degree) is none
 }
 

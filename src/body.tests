@@ -8,7 +8,7 @@ test "the parts add up to the whole body" {
   expect Part.all.sum(part => part.share).is_near(1.0, 1e-12)
 }
 
-test "a lifter who sits as if on a chair" {
+test "each joint is in its place when a lifter sits as if on a chair" {
   bones = skeleton(average, Pose { shin: 0, thigh: 90 * degree, back: 0 })
   expect is_at(bones.ankle, -6.0, 6.72)
   expect is_at(bones.knee, -6.0, 46.72)
@@ -72,7 +72,7 @@ test "the center of weight matches the plain model" (
 }
 
 // The trunk, arms and head weigh 54.24 kg and the thighs 16 kg. The bar is 100 kg, 5 cm behind.
-test "leverage on the chair, worked by hand" {
+test "the leverage of sitting as if on a chair is as worked out by hand" {
   pose = Pose { shin: 0, thigh: 90 * degree, back: 0 }
   hip = hip_lever(average, pose)
   expect hip.arm_cm.is_near(-500.0 / 154.24, 1e-9)
@@ -83,7 +83,7 @@ test "leverage on the chair, worked by hand" {
   expect knee.torque_nm().is_near(753.71, 0.01)
 }
 
-test "leverage with a flat back, worked by hand" {
+test "the leverage of a flat back is as worked out by hand" {
   pose = Pose { shin: 0, thigh: 0, back: 90 * degree }
   kg_cm = 100.0 * 50.0 + 39.76 * 25.0 + 8.0 * 40.0 + 6.48 * 65.0
   expect hip_lever(average, pose).arm_cm.is_near(kg_cm / 154.24, 1e-9)

@@ -188,7 +188,9 @@ fn expect_sound_or_unable_to_stand(lifter: Lifter) {
   expect_sound(squat)
 }
 
-test "so does any lifter that the ranges allow, unless they can't stand" (lifter: Lifter) {
+test "any allowed lifter who can stand starts straight, stays balanced and can go no lower" (
+  lifter: Lifter,
+) {
   expect_sound_or_unable_to_stand(lifter)
 }
 
@@ -258,22 +260,22 @@ fn expect_corners_solved(bar_position: BarPosition, is_on_wedge: Bool) {
   expect_sound_or_unable_to_stand(Lifter { ..lifter, ankle_deg })
 }
 
-test "every corner of the allowed sizes is solved" {
+test "every corner of the allowed sizes is solved with a high bar" {
   set_time_limit(120s)
   expect_corners_solved(:high, false)
 }
 
-test "so is every corner with a low bar" {
+test "every corner of the allowed sizes is solved with a low bar" {
   set_time_limit(120s)
   expect_corners_solved(:low, false)
 }
 
-test "so is every corner with a front bar" {
+test "every corner of the allowed sizes is solved with a front bar" {
   set_time_limit(120s)
   expect_corners_solved(:front, false)
 }
 
-test "so is every corner on the highest wedge" {
+test "every corner of the allowed sizes is solved with a front bar on the highest wedge" {
   set_time_limit(120s)
   expect_corners_solved(:front, true)
 }

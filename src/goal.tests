@@ -77,7 +77,7 @@ test "a millimeter decides whether the goal is reached" with scenarios {
   expect_report(team_file(rows, with_setup), stdout, "--goal 0")
 }
 
-test "only the changes that get there are listed, in order" with scenarios {
+test "only the changes that reach the goal are listed, in order" with scenarios {
   rows = [
     "Cy,42,38,54,25,70,60,45,112,150,0,high", "Di,40,50,44,24,62,60,22,118,108,0,high",
     "Ana,42,38,54,25,70,80,34,145,128,0,low",
@@ -117,7 +117,8 @@ test "only the changes that get there are listed, in order" with scenarios {
   expect_report(team_file(rows, with_setup), stdout, "--goal 10")
 }
 
-test "a goal on a wedge, with an ankle that's bent back" with scenarios {
+test "a goal is answered for lifters on wedges, even with an ankle that's bent back"
+    with scenarios {
   rows = ["Eve,41,43,50,26,66,20,30,20,120,50,high", "Flo,44,40,52,26,75,100,48,150,140,25,front"]
   stdout = """
     Eve (50 mm heel) is limited by the knee: stops 70° above parallel, back leans 40°

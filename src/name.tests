@@ -36,7 +36,7 @@ test "a name is read just as it would be without its direction marks" (pieces: L
   expect reading_of(pasted) == reading_of(typed)
 }
 
-test "each direction mark is dropped, and other invisible characters are kept or refused as ever" {
+test "a name loses each direction mark, keeps its joiners, and is refused if blank or not one line" {
   mark = marks.char_list()[each(0..12)]
   expect reading_of("{mark} J{mark}o\u{200d}\u{2060} {mark}") == "named: Jo\u{200d}\u{2060}"
 

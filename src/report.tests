@@ -28,7 +28,7 @@ test "a tiny negative lever doesn't print as -0" {
   expect lever.arm_cm < 0.0 and lever_text(lever) == "0 cm, 0 N·m"
 }
 
-test "nor does a tiny negative bend" {
+test "a tiny negative bend doesn't print as -0" {
   expect degrees_text(-3) == "0°" and degrees_text(-1109) == "-11.1°"
 }
 
@@ -91,7 +91,7 @@ test "each suggestion ends with the lean that entering it gives" (person: Person
 }
 
 // With a front bar, their knee stops at its last bend before the goal, which adds 1.3° of lean.
-test "so does one for a lifter who would end on the floor" {
+test "a suggestion ends with the true lean for a lifter who would end on the floor" {
   free = Lifter { ..average, shin_cm: 28.0, ankle_deg: 70, knee_deg: 180, hip_deg: 160 }
   expect expect_true_leans(descend(free), 30) == 2
 }
@@ -118,7 +118,7 @@ test "no pose puts more on a joint than its peak, and some pose puts just that" 
   expect_true_peaks(Lift { squat })
 }
 
-test "that holds for people too, at any tempo and goal" (
+test "a person's peaks are their largest torques, at any tempo and goal" (
   person: Person,
   down_s: Tempo,
   goal: Goal?,

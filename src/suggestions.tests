@@ -23,7 +23,10 @@ fn model_changes(lifter: Lifter, target: Angle) -> List<Change> {
   found
 }
 
-test "each change gets a person there, and a step less doesn't" (person: Person, depth: Target) {
+test "each suggestion gets a person to the depth, and a step less doesn't" (
+  person: Person,
+  depth: Target,
+) {
   (lifter, target) = (person.lifter(), depth * degree)
   for Suggestion { change, .. } in suggestions_for(lifter, target) {
     expect gets_there(lifter, change, target)

@@ -71,7 +71,8 @@ test "a misspelled column is ignored, and named" with scenarios {
   expect_report(team, ben_report, stderr: ignoring("Heel_mm, Down_s"))
 }
 
-test "so is one in other units, beside one that's read" with scenarios {
+test "a column in other units is ignored and named, and the one beside it is still read"
+    with scenarios {
   team = team_file(["{ben},3,5"], ",heel_cm,down_s")
   stdout = ben_report.replace("Ben is", "Ben (5 s down) is")
   expect_report(team, stdout, stderr: ignoring("heel_cm"))

@@ -17,7 +17,7 @@ test "a person only goes down, and then comes up the same way" (person: Person) 
   }
 }
 
-test "at any tempo a person only goes down, and then pauses and comes up as usual" (
+test "at any tempo a person only goes down, and then pauses and comes up as at the default" (
   person: Person,
   timeline: Timeline,
 ) {
