@@ -141,6 +141,37 @@ test "a goal is answered for lifters on wedges, even with an ankle that's bent b
   expect_report(team_file(rows, with_setup), stdout, "--goal 5")
 }
 
+test "a lifter who ends on the floor passes through the goal on the way" with scenarios {
+  stdout = """
+    Ivy is limited by the floor: stops 32° below parallel, back leans 43°
+      ankle          34.7° of 55°
+      knee           156.8° of 165°
+      hip            165° of 165°    ran out too
+      hip leverage   30 cm, 239 N·m  at the bottom; peak 258 N·m
+      knee leverage  12 cm, 110 N·m  at the bottom; peak 154 N·m
+      at the goal: back leans 44°; hip 31 cm, 243 N·m; knee 16 cm, 144 N·m
+
+    """
+  expect_report(team_file(["Ivy,31,48,58,24,60,40,55,165,165"]), stdout, "--goal 20")
+}
+
+test "a goal below a stretch with no balance is missed, and a small change reaches it"
+    with scenarios {
+  stdout = """
+    Gus is limited by the ankle: stops 19° above parallel, back leans 90°
+      ankle          20° of 20°      <- the limit
+      knee           91.2° of 180°
+      hip            161.2° of 180°
+      hip leverage   33 cm, 363 N·m  at the bottom; peak 363 N·m
+      knee leverage  11 cm, 136 N·m  at the bottom; peak 136 N·m
+      misses the goal by 48.8°; any one of these would reach it:
+        3° more at the ankle: back leans 57°
+        heel of 12 mm: back leans 57°
+
+    """
+  expect_report(team_file(["Gus,50,45,40,26,75,60,20,180,180"]), stdout, "--goal 30")
+}
+
 test "a suggestion shows the lean that it takes, in the report and the panel" with scenarios {
   stdout = """
     Nia is limited by the knee: stops 5° above parallel, back leans 63°

@@ -18,8 +18,25 @@ test "any column of the setup may be there without the others" {
     == [Entry { lifter: average, down_s }]
 }
 
+test "a spreadsheet's export is read, with its BOM, CR LF, padding, quotes and own order"
+    with scenarios {
+  headings = "down_s, hip_deg, knee_deg, ankle_deg,name,bar_position,bar_kg,body_kg,foot_cm,torso_cm,thigh_cm,shin_cm,heel_mm"
+  cells = `3, 127.83, 138.5, 37.22,"Lee, Jo", low,67.5,72.4,25.5,51,44.5,41.5,12`
+  stdout = """
+    Lee, Jo (low bar, 12 mm heel, 3 s down) is limited by the ankle: stops 4° above parallel, back leans 42°
+      ankle          37.2° of 37.2°    <- the limit
+      knee           126.1° of 138.5°
+      hip            127.8° of 127.8°  ran out too
+      hip leverage   24 cm, 270 N·m    at the bottom; peak 272 N·m
+      knee leverage  21 cm, 273 N·m    at the bottom; peak 273 N·m
+
+    """
+  expect_report("\u{feff}{headings}\r\n{cells}\r\n", stdout, "--out lee.svg")
+}
+
 test "a file with no lifters is refused" with scenarios {
-  expect_refusal(team_file([]), "there are no lifters: add a row for each below the header")
+  team = each("{header}\n", "{header}\n\n")
+  expect_refusal(team, "there are no lifters: add a row for each below the header")
 }
 
 test "a bad cell is refused with its line and column" with scenarios {
@@ -62,6 +79,11 @@ test "a bad setup is refused" with scenarios {
     ),
   )
   expect_refusal(team_file(["{ana},0,high", row], with_setup), message)
+}
+
+test "a heel that's too steep is refused when it's the only column of the setup" with scenarios {
+  team = team_file(["Di,40,48,46,25,70,80,85.42,145,135,20"], ",heel_mm")
+  expect_refusal(team, "Di has a heel_mm whose tilt plus ankle_deg is over 90 degrees")
 }
 
 fn ignoring(columns: Str) -> Text { "squat: ignoring unknown columns: {columns}\n" }
@@ -144,4 +166,9 @@ test "a known column that's repeated is refused" with scenarios {
     ("{column} ", "{column} : appears twice, on line 2"),
   )
   expect_refusal("{all_columns},{again}\n{all_cells},{cell}\n", message)
+}
+
+test "two heels that differ are refused, and neither is chosen" with scenarios {
+  team = team_file(["{ana},10,20"], ",heel_mm,heel_mm")
+  expect_refusal(team, "two columns have the same name, on line 1")
 }
