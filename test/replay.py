@@ -8,37 +8,40 @@ import xml.etree.ElementTree as xml
 from collections import defaultdict, namedtuple
 from functools import cache, lru_cache
 
-Lifter = namedtuple(
-    "Lifter",
-    "name shin_cm thigh_cm torso_cm foot_cm body_kg bar_kg ankle_deg knee_deg hip_deg "
-    "heel_mm bar_position down_s",
-    defaults=[0, "high", 2])
-STUCK = Lifter("Can't go down", 40, 44, 50, 24, 80, 100, 0, 0, 135)
+COLUMNS = ("name shin_cm thigh_cm torso_cm foot_cm body_kg bar_kg ankle_deg knee_deg hip_deg "
+           "heel_mm bar_position down_s").split()
 
-# Each lifter, and what stops them.
-TEAM = {
-    Lifter("Short thighs", 42, 38, 54, 25, 70, 80, 36, 145, 135): "hip",
-    Lifter("Long thighs", 40, 48, 46, 25, 70, 80, 36, 145, 135): "ankle",
-    Lifter("Stiff knees", 44, 45, 52, 28, 95, 180, 45, 95, 130): "knee",
-    Lifter("Flat back", 40, 50, 42, 24, 60, 20, 12, 150, 170): "ankle",
-    Lifter("Child & <stick>", 28, 29, 36, 19, 25, 0, 50, 165, 160): "hip",
-    Lifter("Very free joints", 30, 55, 50, 24, 80, 100, 60, 180, 180): "floor",
-    Lifter("Fused ankles", 40, 20.5, 50, 24, 80, 102.5, 0, 89.72, 180): "knee",
-    Lifter("Three-way tie", 40, 44, 50, 24, 80, 100, 35.35, 100, 100): "knee",
-    STUCK: "knee",
-    Lifter("Low bar", 40, 48, 46, 25, 70, 80, 36, 145, 135, 0, "low"): "ankle",
-    Lifter("Front bar", 40, 48, 46, 25, 70, 80, 36, 145, 135, 0, "front"): "ankle",
-    Lifter("Shoes", 40, 48, 46, 25, 70, 80, 36, 145, 135, 20): "ankle",
-    Lifter("Shoes and front bar", 44, 40, 52, 26, 75, 100, 48, 150, 140, 25, "front"): "hip",
-    Lifter("Ankle bent back", 41, 43, 50, 26, 66, 20, 30, 20, 120, 50): "knee",
-    Lifter("Fused on a wedge", 40, 44, 50, 24, 80, 100, 0, 145, 135, 45, "low"): "ankle",
-    Lifter("Floor on a wedge", 30, 55, 50, 24, 80, 100, 60, 180, 180, 50, "front"): "floor",
-}
+# A row of the file, and what should stop that lifter.
+Lifter = namedtuple("Lifter", [*COLUMNS, "limit"], defaults=[0, "high", 2, None])
+STUCK = Lifter("Can't go down", 40, 44, 50, 24, 80, 100, 0, 0, 135, limit="knee")
+TEAM = [
+    Lifter("Short thighs", 42, 38, 54, 25, 70, 80, 36, 145, 135, limit="hip"),
+    Lifter("Long thighs", 40, 48, 46, 25, 70, 80, 36, 145, 135, limit="ankle"),
+    Lifter("Stiff knees", 44, 45, 52, 28, 95, 180, 45, 95, 130, limit="knee"),
+    Lifter("Flat back", 40, 50, 42, 24, 60, 20, 12, 150, 170, limit="ankle"),
+    Lifter("Child & <stick>", 28, 29, 36, 19, 25, 0, 50, 165, 160, limit="hip"),
+    Lifter("Very free joints", 30, 55, 50, 24, 80, 100, 60, 180, 180, limit="floor"),
+    Lifter("Fused ankles", 40, 20.5, 50, 24, 80, 102.5, 0, 89.72, 180, limit="knee"),
+    Lifter("Three-way tie", 40, 44, 50, 24, 80, 100, 35.35, 100, 100, limit="knee"),
+    STUCK,
+    Lifter("Low bar", 40, 48, 46, 25, 70, 80, 36, 145, 135, 0, "low", limit="ankle"),
+    Lifter("Front bar", 40, 48, 46, 25, 70, 80, 36, 145, 135, 0, "front", limit="ankle"),
+    Lifter("Shoes", 40, 48, 46, 25, 70, 80, 36, 145, 135, 20, limit="ankle"),
+    Lifter("Shoes and front bar", 44, 40, 52, 26, 75, 100, 48, 150, 140, 25, "front", limit="hip"),
+    Lifter("Ankle bent back", 41, 43, 50, 26, 66, 20, 30, 20, 120, 50, limit="knee"),
+    Lifter("Fused on a wedge", 40, 44, 50, 24, 80, 100, 0, 145, 135, 45, "low", limit="ankle"),
+    Lifter("Floor on a wedge", 30, 55, 50, 24, 80, 100, 60, 180, 180, 50, "front", limit="floor"),
+]
 
 # The same lifters again, with every tempo among them.
-PACED = {lifter._replace(down_s=down_s): limit for (lifter, limit), down_s in zip(
-    TEAM.items(), [5, 1, 10, 3, 7, 1, 2, 9, 4, 6, 1, 8, 10, 2, 1, 10], strict=True)}
-LIMITS = TEAM | PACED
+PACED = [lifter._replace(down_s=down_s) for lifter, down_s in zip(
+    TEAM, [5, 1, 10, 3, 7, 1, 2, 9, 4, 6, 1, 8, 10, 2, 1, 10], strict=True)]
+
+FRAMES_PER_SECOND = 25
+PAUSE_FRAMES = 38  # at the bottom
+RISING_FRAMES = 2 * FRAMES_PER_SECOND
+STAGE_HALF_WIDTH = 190  # in pixels
+REPORT_LINES = 6  # without a goal: the headline, three joints and two of leverage
 SVG = "{http://www.w3.org/2000/svg}"
 
 
@@ -130,7 +133,12 @@ def joints(stage, time):
     assert abs(bones[0][1] - bones[1][0]) + abs(bones[1][1] - bones[2][0]) < 1e-9
     [(bar, origin, unit)] = drawn(stage, time, "bar")
     middle = complex(float(bar.get("cx")), float(bar.get("cy")))
-    return [start for start, _ in bones] + [bones[2][1], origin + unit * middle]
+    return Points(*(start for start, _ in bones), shoulder=bones[2][1], bar=origin + unit * middle)
+
+
+Points = namedtuple("Points", "ankle knee hip shoulder bar")
+Angles = namedtuple("Angles", "shin thigh back")
+Weights = namedtuple("Weights", "above_hip above_knee whole")
 
 
 def tilt(lifter):
@@ -144,12 +152,18 @@ def sole(lifter):
     return toe - span, toe
 
 
-def weights(lifter, ankle, knee, hip, shoulder, bar):
-    """Returns (kg, position) for the bar, head, arms, trunk, thighs, shins and feet."""
-    parts = [(.081, hip, shoulder, 1.3), (.1, hip, shoulder, .8), (.497, hip, shoulder, .5),
-             (.2, knee, hip, .567), (.093, ankle, knee, .567), (.029, *sole(lifter), .5)]
-    return [(lifter.bar_kg, bar)] + [
-        (share * lifter.body_kg, low + (high - low) * along) for share, low, high, along in parts]
+def weights(lifter, points):
+    """Returns (kg, position) for all that the hip carries, the knee carries, and the floor carries."""
+    def part(share, low, high, along):
+        return share * lifter.body_kg, low + (high - low) * along
+
+    ankle, knee, hip, shoulder, bar = points
+    head, arms, trunk = (part(share, hip, shoulder, along)
+                         for share, along in [(.081, 1.3), (.1, .8), (.497, .5)])
+    thighs, shins = part(.2, knee, hip, .567), part(.093, ankle, knee, .567)
+    feet = part(.029, *sole(lifter), .5)
+    above_hip = [(lifter.bar_kg, bar), head, arms, trunk]
+    return Weights(above_hip, above_hip + [thighs], above_hip + [thighs, shins, feet])
 
 
 def center(loads):
@@ -161,7 +175,7 @@ def angles(stage, time):
     ankle, knee, hip, shoulder, _ = joints(stage, time)
     shin, thigh, back = (math.degrees(math.atan2(bone.real, bone.imag))
                          for bone in [knee - ankle, hip - knee, shoulder - hip])
-    return shin, -thigh, back
+    return Angles(shin, -thigh, back)
 
 
 def bends(lifter, stage, time):
@@ -179,12 +193,12 @@ def check_pose(lifter, stage, time):
 
     [(_, origin, unit)] = drawn(stage, time, "foot")
     [(_, *at_start)] = drawn(stage, 0, "foot")
-    assert (origin, unit, ankle) == (*at_start, joints(stage, 0)[0]), "the foot moved"
+    assert (origin, unit, ankle) == (*at_start, joints(stage, 0).ankle), "the foot moved"
 
     for (_, bend, limit), least in zip(bends(lifter, stage, time), [-tilt(lifter), 0, 0]):
         assert least - 1e-9 <= bend <= limit + 1e-9, "a joint is past its limit"
 
-    assert abs(center(weights(lifter, *points)).real) <= 0.21, "the lifter is off balance"
+    assert abs(center(weights(lifter, points).whole).real) <= 0.21, "the lifter is off balance"
 
 
 def check_footing(lifter, stage):
@@ -192,7 +206,7 @@ def check_footing(lifter, stage):
     heel, toe = sole(lifter)
     [(_, origin, unit)] = drawn(stage, 0, "foot")
     assert abs(unit - (toe - heel)) < 1e-9 and origin == complex(0, round(heel.imag / 2, 2))
-    assert abs(joints(stage, 0)[0] - heel - unit * (.25 + .28j)) < 0.01, "the ankle left the foot"
+    assert abs(joints(stage, 0).ankle - heel - unit * (.25 + .28j)) < 0.01, "the ankle left the foot"
 
     wedges = drawn(stage, 0, "wedge")
     assert len(wedges) == (lifter.heel_mm > 0)
@@ -215,7 +229,7 @@ def check_carry(lifter, stage, frame):
     offset = {"high": -.1 * ahead, "low": -.1 * ahead - .15 * up, "front": .1 * ahead}
     assert abs(bar - shoulder - offset[lifter.bar_position]) < 0.01, "the bar is astray"
     if lifter.bar_position == "front":
-        assert angles(stage, frame)[2] <= 45 + 1e-9, "the bar would roll off"
+        assert angles(stage, frame).back <= 45 + 1e-9, "the bar would roll off"
 
     for arm, origin, unit in drawn(stage, frame, "arm"):
         hand = complex(*map(float, arm.get("d").rpartition("L")[2].split()))
@@ -229,12 +243,12 @@ def animated(element, attribute, time):
 def check_marks(lifter, stage, frame, bottom_frame):
     points = joints(stage, frame)
     [(_, origin, _)] = drawn(stage, frame, "weight")
-    assert abs(origin - center(weights(lifter, *points))) < 0.03, "the weight's mark is astray"
+    assert abs(origin - center(weights(lifter, points).whole)) < 0.03, "the weight's mark is astray"
 
     # The trail ends at the bar on the way down, and then stays whole.
     [(trail, _, _)] = drawn(stage, frame, "behind")
     passed = corners(trail)[:min(frame, bottom_frame) + 1]
-    assert abs(passed[-1] - joints(stage, len(passed) - 1)[4]) < 0.03, "the trail left the bar"
+    assert abs(passed[-1] - joints(stage, len(passed) - 1).bar) < 0.03, "the trail left the bar"
     shown = float(trail.get("stroke-dasharray")) - animated(trail, "stroke-dashoffset", frame)
     assert abs(shown - sum(abs(b - a) for a, b in zip(passed, passed[1:]))) < 0.1
 
@@ -249,7 +263,7 @@ def check_rings(lifter, stage, frame, style):
         assert animated(ring, "opacity", frame) == int(is_at_limit), "the wrong joint is ringed"
         assert is_red(style[ring]["stroke"])
         is_bold = float(style[ring]["stroke-width"]) > 2
-        assert is_bold == (name == LIMITS[lifter]), "the wrong ring is bold"
+        assert is_bold == (name == lifter.limit), "the wrong ring is bold"
 
 
 def gauge_for(panel, label):
@@ -267,7 +281,7 @@ def check_bend_gauges(lifter, panel, played, bottom_frame, style):
         for number, measured in zip(shown, [bottom_bend, limit]):
             assert abs(float(number) - measured) < 0.05 + 1e-9, reading.text
         for part in label, reading, fill:
-            assert is_red(style[part]["fill"]) == (name == LIMITS[lifter]), "the wrong gauge is red"
+            assert is_red(style[part]["fill"]) == (name == lifter.limit), "the wrong gauge is red"
         for frame, (_, bend, _) in enumerate(frames):
             share = animated(fill, "width", frame) / float(track.get("width"))
             used = 0 if bend < -1e-9 else bend / limit if limit else 1
@@ -276,8 +290,9 @@ def check_bend_gauges(lifter, panel, played, bottom_frame, style):
 
 def check_levers(lifter, stage, frame):
     points = joints(stage, frame)
-    loads = weights(lifter, *points)
-    for name, joint, above in [("hip", points[2], loads[:4]), ("knee", points[1], loads[:5])]:
+    loads = weights(lifter, points)
+    for name, joint, above in [("hip", points.hip, loads.above_hip),
+                               ("knee", points.knee, loads.above_knee)]:
         [(line, origin, _)] = drawn(stage, frame, name + "-arm")
         assert abs(origin - joint) < 0.03, "a lever is off its joint"
         assert abs(origin.real + animated(line, "x2", frame) - center(above).real) < 0.03
@@ -288,8 +303,9 @@ def check_levers(lifter, stage, frame):
 
 def check_lever_readings(lifter, panel, stage, bottom_frame, style):
     _, knee, hip, _, _ = points = joints(stage, bottom_frame)
-    loads = weights(lifter, *points)
-    for name, arm in [("hip", center(loads[:4]) - hip), ("knee", knee - center(loads[:5]))]:
+    loads = weights(lifter, points)
+    for name, arm in [("hip", center(loads.above_hip) - hip),
+                      ("knee", knee - center(loads.above_knee))]:
         _, reading, _, fill = gauge_for(panel, f"{name} leverage")
         [shown] = re.fullmatch(r"(\S+) cm, \S+ N·m", reading.text).groups()
         assert int(shown) == round(arm.real), reading.text
@@ -300,9 +316,9 @@ def check_lever_readings(lifter, panel, stage, bottom_frame, style):
 def torques(lifter, stage, frame):
     """Returns the torques at the hip and the knee, in newton meters."""
     points = joints(stage, frame)
-    loads = weights(lifter, *points)
-    return (sum(kg * 9.80665 * (at - points[2]).real / 100 for kg, at in loads[:4]),
-            sum(kg * 9.80665 * (points[1] - at).real / 100 for kg, at in loads[:5]))
+    loads = weights(lifter, points)
+    return (sum(kg * 9.80665 * (at - points.hip).real / 100 for kg, at in loads.above_hip),
+            sum(kg * 9.80665 * (points.knee - at).real / 100 for kg, at in loads.above_knee))
 
 
 def check_lever_gauges(team, root, stages, frame_count, bottom_frame):
@@ -314,7 +330,8 @@ def check_lever_gauges(team, root, stages, frame_count, bottom_frame):
         assert len(gauges) == len(team)
         for gauge, frames in zip(gauges, played):
             _, reading, track, fill = gauge
-            assert abs(int(reading.text.split()[2]) - frames[bottom_frame][which]) < 0.6
+            [shown_nm] = re.fullmatch(r"\S+ cm, (\S+) N·m", reading.text).groups()
+            assert abs(int(shown_nm) - frames[bottom_frame][which]) < 0.6
             for frame, both in enumerate(frames):
                 share = animated(fill, "width", frame) / float(track.get("width"))
                 assert abs(share - abs(both[which]) / peak) < 0.002, "a gauge is off the scale"
@@ -329,7 +346,7 @@ def check_words(lifter, panel, stage, bottom_frame):
     parts = [f"{lifter.bar_position} bar", f"{lifter.heel_mm} mm heel", f"{lifter.down_s} s down"]
     setup = ", ".join(part for part in parts if part not in ["high bar", "0 mm heel", "2 s down"])
     assert loads == f"body {lifter.body_kg} kg · bar {lifter.bar_kg} kg{setup and ' · '}{setup}"
-    assert verdict == f"limited by the {LIMITS[lifter]}"
+    assert verdict == f"limited by the {lifter.limit}"
 
     _, thigh, back = angles(stage, bottom_frame)
     below = round(thigh - 90)
@@ -399,22 +416,23 @@ def check_still(root, bottom_frame):
 
 
 def bottom_frames(stage, frame_count):
-    hips = [joints(stage, frame)[2].imag for frame in range(frame_count)]
+    hips = [joints(stage, frame).hip.imag for frame in range(frame_count)]
     return [frame for frame, height in enumerate(hips) if height == min(hips)]
 
 
 def check_tempo(lifter, stage, frame_count, bottom_frame):
     """Checks that the thigh eases down in the lifter's own seconds, pauses, and is up in two."""
-    top, bottom = (angles(stage, frame)[1] for frame in [0, bottom_frame])
-    start = bottom_frame - 25 * lifter.down_s
-    assert frame_count - 1 == bottom_frame + 38 + 50
+    top, bottom = (angles(stage, frame).thigh for frame in [0, bottom_frame])
+    down_frames = FRAMES_PER_SECOND * lifter.down_s
+    start, last_frame = bottom_frame - down_frames, frame_count - 1
+    assert last_frame == bottom_frame + PAUSE_FRAMES + RISING_FRAMES
     for frame in range(frame_count):
-        share = min((frame - start) / (25 * lifter.down_s), (frame_count - 1 - frame) / 50, 1)
+        share = min((frame - start) / down_frames, (last_frame - frame) / RISING_FRAMES, 1)
         if share <= 0:
             assert joints(stage, frame) == joints(stage, 0), "the lifter should be standing"
         else:
             due = top + (bottom - top) * (3 * share ** 2 - 2 * share ** 3)
-            assert -1e-9 < due - angles(stage, frame)[1] < 0.01 + 1e-9, "the lifter is off tempo"
+            assert -1e-9 < due - angles(stage, frame).thigh < 0.01 + 1e-9, "the lifter is off tempo"
 
 
 def check_goal_line(lifter, stage, goal, frame_count):
@@ -422,12 +440,12 @@ def check_goal_line(lifter, stage, goal, frame_count):
     for frame in range(frame_count):
         [(line, origin, unit)] = drawn(stage, frame, "goal")
         assert float(line.get("stroke-dasharray")) > 0
-        assert abs(origin - joints(stage, frame)[1]) < 0.03, "the goal's line left the knee"
+        assert abs(origin - joints(stage, frame).knee) < 0.03, "the goal's line left the knee"
         span = unit * complex(float(line.get("x2")), float(line.get("y2")))
         assert abs(math.degrees(math.atan2(-span.real, span.imag)) - 90 - goal) < 0.05
         assert abs(span) > min(lifter.shin_cm, lifter.thigh_cm) / 2, "it's too short to see"
         end = origin + span
-        assert end.imag > -0.02 and end.real * scale > -191, "the goal's line left the stage"
+        assert end.imag > -0.02 and end.real * scale > -STAGE_HALF_WIDTH - 1, "the goal's line left the stage"
 
 
 def check_outcome(panel, added):
@@ -438,8 +456,8 @@ def check_outcome(panel, added):
         lines = lines[0].split("; ", 1)
     assert [text.text for text in outcome] == lines
 
-    [last_gauge] = [at.imag for element, at, _ in place(panel[-2], 0)
-                    if element.text == "knee leverage"]
+    [gauges] = [group for group in panel if with_class(group, "gauge")]
+    [last_gauge] = [at.imag for element, at, _ in place(gauges, 0) if element.text == "knee leverage"]
     rows = [last_gauge, *(float(text.get("y")) for text in outcome)]
     assert all(below - above >= 16 for above, below in zip(rows, rows[1:])), "two lines overlap"
     assert rows[-1] + 8 <= float(card.get("y")) + float(card.get("height")), "it's off the card"
@@ -451,14 +469,15 @@ def check_goal(team, plain, plain_report, goal, frame_count):
     check_page(root)
     [legend] = with_class(root, "legend")
     depth = f"{goal}° below" if goal else "at"
-    assert legend[-2].get("class") == "goal"
-    assert legend[-1].text == f"thigh's angle at the goal, {depth} parallel"
+    *_, symbol, words = legend
+    assert symbol.get("class") == "goal"
+    assert words.text == f"thigh's angle at the goal, {depth} parallel"
 
     for lifter, panel, plain_panel, lines, plain_lines in zip(
             team, with_class(root, "lifter"), with_class(plain, "lifter"), report, plain_report,
             strict=True):
-        assert lines[:6] == plain_lines, "the goal changed the report"
-        check_outcome(panel, lines[6:])
+        assert lines[:REPORT_LINES] == plain_lines, "the goal changed the report"
+        check_outcome(panel, lines[REPORT_LINES:])
         [stage], [plain_stage] = with_class(panel, "stage"), with_class(plain_panel, "stage")
         check_goal_line(lifter, stage, goal, frame_count)
         assert ([xml.tostring(part).strip() for part in stage if not with_class(part, "goal")]
@@ -479,7 +498,8 @@ def check_page(root):
 
 def save_team(team):
     with open("team.csv", "w") as file:
-        file.writelines(",".join(map(str, row)) + "\n" for row in [Lifter._fields, *team])
+        rows = [[getattr(lifter, column) for column in COLUMNS] for lifter in team]
+        file.writelines(",".join(map(str, row)) + "\n" for row in [COLUMNS, *rows])
 
 
 def play(*options):
@@ -507,7 +527,8 @@ def check_widest_heading():
                              with_class(root, "card"))
     assert setup.text == "front bar, 50 mm heel, 10 s down" and setup in line
     total = width(line.text, style[line]) + width(setup.text, style[setup])
-    assert total + 2 * 6 <= float(card.get("width")), f"the heading is {total} pixels wide"
+    padding = 6  # on each side, as for a name
+    assert total + 2 * padding <= float(card.get("width")), f"the heading is {total} pixels wide"
 
 
 def check_team(team, loop_s):
@@ -519,7 +540,8 @@ def check_team(team, loop_s):
     [(duration, repeats, frame_count)] = {
         (node.get("dur"), node.get("repeatCount"), node.get("values").count(";") + 1)
         for node in root.iter() if node.get("values")}
-    assert (duration, repeats, frame_count) == (f"{loop_s}s", "indefinite", 25 * loop_s + 1)
+    assert (duration, repeats) == (f"{loop_s}s", "indefinite")
+    assert frame_count == FRAMES_PER_SECOND * loop_s + 1
     stages = root.findall(".//*[@class='stage']")
     assert len(stages) == len(team) and len({stage.get("transform") for stage in stages}) == 1
 
@@ -557,7 +579,7 @@ def check_team(team, loop_s):
 
 def main():
     check_widest_heading()
-    for usual, paced in zip(check_team(TEAM, 6), check_team(PACED, 14), strict=True):
+    for usual, paced in zip(check_team(TEAM, loop_s=6), check_team(PACED, loop_s=14), strict=True):
         for lines, paced_lines in zip(usual, paced, strict=True):
             assert lines[0].partition(" is ")[2] == paced_lines[0].partition(" is ")[2]
             assert lines[1:] == paced_lines[1:], "a tempo changed the report"
