@@ -1,4 +1,4 @@
-// Where and how the animation is saved. test/run.sh sends it to real pipes and streams.
+// Where and how the animation is saved. test/streams.sh sends it to real pipes and streams.
 import server/scenarios { check_all_or_nothing, read_file, run_command }
 import ./main { ana, ben, expect_refusal, saved_svg, team_file, with_team }
 
