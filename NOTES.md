@@ -46,6 +46,8 @@ None.
 
 - Lifters start with straight knees. The exception has feet so long that standing takes over 45° of lean:
   under a front bar they start with bent knees, and aren't refused.
+- A lifter eases down and up, and at half time the thigh has turned halfway. Angles are whole hundredths of
+  a degree, so a slow or shallow descent may not show in its first frames.
 - Depth is the thigh's angle, as in "parallel", and not the height of the hip. With knees that bend only
   a few degrees, the hip can end a few millimeters above where it started.
 - If the joints that have run out hold their bones equally upright, the knee is named, and then the hip.
@@ -58,6 +60,8 @@ None.
 
 ### The report
 
+- Suggestions come in the order ankle, knee, hip, heel, and then a high, low or front bar. Twenty lifters
+  with a goal take under ten seconds.
 - Bends are printed to 0.1°, so a joint can read "36° of 36°" just before it has run out.
 - Someone who misses the goal by less than half a degree can read "stops at parallel" and "misses the
   goal by 0.1°" together.
@@ -65,7 +69,10 @@ None.
 ### The picture
 
 - Lifters are drawn in one row, in the file's order, with one scale for lengths and one for torques.
-- The slowest tempo sets the loop's length even if that lifter can't go down at all.
+- The loop starts and ends standing, and its pause is as long at every tempo. The slowest tempo sets its
+  length even if that lifter can't go down at all.
+- A joint has a ring while it's at its limit. Only the one that limits the depth has a bold ring and a red
+  gauge.
 - Apart from those at the goal, the numbers in the picture are those at the bottom. Only the report gives
   the peaks.
 - The goal's dashed line moves with the knee. It's cut short where it would leave the panel or go through
@@ -81,7 +88,7 @@ None.
 
 ### The files
 
-- A lifter who can't balance even when standing is refused by name, and nothing is saved.
+- A lifter is refused by name if they have no balanced pose to start from, and nothing is saved.
 - Columns may come in any order. An unknown one may be repeated, and a known one may not.
 - Ignored columns are named once the whole file has been read, so not if a cell or the header is refused.
   If the animation itself goes to standard error, that line goes to standard output.
