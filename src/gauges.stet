@@ -58,9 +58,10 @@ fn bend_gauge(motion: Motion, row: Int, joint: Joint) -> Html {
 }
 
 fn lever_gauge(motion: Motion, row: Int, joint: LeverJoint, full_nm: F64) -> Html {
-  reading = lever_text(motion.lever(joint, motion.timeline.bottom_frame()))
+  levers = motion.levers(joint)
+  reading = lever_text(levers[motion.timeline.bottom_frame()])
   gauge(motion.timeline, row, joint.name, "{joint.name} leverage", reading, frame => {
-    motion.lever(joint, frame).torque_nm().abs() / full_nm
+    levers[frame].torque_nm().abs() / full_nm
   })
 }
 

@@ -68,7 +68,7 @@ pub fn goal_line(motion: Motion, thigh: Angle, half_width: F64) -> Html {
 // A level line from the joint to the line of the weight that it carries, which is an arrow.
 fn lever_mark(motion: Motion, joint: LeverJoint) -> Html {
   (timeline, unit) = (motion.timeline, girth(motion.squat.lifter))
-  levers = List.filled_by(timeline.last_frame() + 1, frame => motion.lever(joint, frame))
+  levers = motion.levers(joint)
   spans = levers.map(lever => lever.load.center.x - lever.joint.x)
   arrow = moving(
     timeline,

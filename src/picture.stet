@@ -91,7 +91,7 @@ fn panel(
   scale: F64,
   full_nm: F64,
 ) -> Html {
-  motion = Motion { squat: lift.squat, timeline }
+  motion = Motion(lift.squat, timeline)
   dashed: Html = if lift.attempt is some(attempt) {
     goal_line(motion, thigh_at(attempt.goal), stage_width / 2.0 / scale)
   } else {
