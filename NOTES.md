@@ -51,7 +51,8 @@ None.
 - Depth is the thigh's angle, as in "parallel", and not the height of the hip. With knees that bend only
   a few degrees, the hip can end a few millimeters above where it started.
 - If the joints that have run out hold their bones equally upright, the knee is named, and then the hip.
-  The joint that's named needn't be the best one to work on.
+  Loosening the named joint gives more depth, unless something else holds that bone too, but it needn't be
+  the best one to work on.
 - Balance may come back below a stretch that has none. The descent stops at the top of that stretch,
   and a goal below it isn't reached.
 - The floor is at the ankle's height, so on a wedge a lifter who ends on it sits a little higher. They take
@@ -60,8 +61,8 @@ None.
 
 ### The report
 
-- Suggestions come in the order ankle, knee, hip, heel, and then a high, low or front bar. Twenty lifters
-  with a goal take under ten seconds.
+- Suggestions come in the order ankle, knee, hip, heel, and then a high, low or front bar.
+- Twenty lifters with a goal take under ten seconds.
 - Bends are printed to 0.1°, so a joint can read "36° of 36°" just before it has run out.
 - Someone who misses the goal by less than half a degree can read "stops at parallel" and "misses the
   goal by 0.1°" together.
